@@ -1,0 +1,34 @@
+// Figures as they were published. They're kept as text, so that no digit is ever lost or added.
+import ./period { Year }
+
+// A decimal number as it was written, such as 101.50, -0.0 or +.3.
+pub type Digits = Text where is_decimal(it)
+
+// The base year of an index, or none for a series that has no base, such as a rate.
+pub type Base = Year?
+
+pub data Figure { digits: Digits, base: Base }
+
+// What a release says about one period.
+pub type Entry = published(Figure) | withdrawn
+
+pub Entry is Shown {
+  fn text(self) -> Text {
+    match self {
+      :published(Figure { digits, base: some(year) }) => "{digits} (base {year.zero_pad(4)})"
+      :published(Figure { digits, base: none }) => digits
+      :withdrawn => "withdrawn"
+    }
+  }
+}
+
+fn is_decimal(text: Str) -> Bool {
+  unsigned = text.strip_prefix("-") else text.trim_prefix("+")
+  match unsigned.cut('.') {
+    (whole, none) => not whole.is_empty() and is_all_digits(whole)
+    (whole, some(fraction)) =>
+      is_all_digits(whole) and not fraction.is_empty() and is_all_digits(fraction)
+  }
+}
+
+fn is_all_digits(text: Str) -> Bool { text.bytes.all(byte => byte.is_digit()) }

@@ -1,0 +1,45 @@
+// The months and quarters that figures describe.
+
+pub table Frequency | per_year: Int {
+  monthly           | 12
+  quarterly         | 4
+}
+
+// One more than the index of December 9999.
+pub const index_limit = 120_000
+
+// A period's position among those of its frequency, counted from the start of the year 0.
+pub type Index = Int where 0 <= it < index_limit
+
+pub data Period { frequency: Frequency, index: Index }
+
+pub Period is Shown, FromText {
+  misfit = "must be a month such as 2024-03, or a quarter such as 2024-Q1"
+
+  fn text(self) -> Text {
+    year = (@index / @frequency.per_year).zero_pad(4)
+    number = @index % @frequency.per_year + 1
+    match @frequency {
+      :monthly => "{year}-{number.zero_pad(2)}"
+      :quarterly => "{year}-Q{number}"
+    }
+  }
+
+  fn read(text: Str) -> Period? {
+    (year_text, some(rest)) = text.cut('-') else return none
+    year = try read_year(year_text)
+    if rest.size != 2 { return none }
+    frequency: Frequency = if rest.starts_with("Q") { :quarterly } else { :monthly }
+    number = try rest.trim_prefix("Q").parse_digits(10)
+    if not (1 <= number <= frequency.per_year) { return none }
+    Period { frequency, index: year * frequency.per_year + number - 1 }
+  }
+}
+
+pub type Year = Int where 0 <= it <= 9999
+
+// A year has exactly four digits, so that 15 isn't taken for 2015.
+pub fn read_year(text: Str) -> Year? {
+  if text.size != 4 { return none }
+  Year.of(try text.parse_digits(10))
+}
