@@ -1,0 +1,100 @@
+// One day's release of one series, stored as runs of consecutive periods.
+import time { Date }
+import ./figure { Base, Digits, Entry, Figure }
+import ./period { Index, index_limit }
+
+// What a release did to a period that it lists.
+//
+// Most releases repeat most of their series, so a repeat is stored without its figure. It's still
+// stored, since it becomes a revision if a different figure is later imported for an earlier day.
+pub type Change = revised(Entry) | repeated
+
+type Count = Int where 1 <= it <= index_limit
+
+type Content = figures(base: Base, digits: List<Digits>) | withdrawals(Count) | repeats(Count)
+
+data Run { first: Index, content: Content }
+
+pub type Release { pub readonly date: Date, runs: List<Run> = [] }
+  claim every run in @runs { run.first < run.end() <= index_limit }
+  claim every i in 1..@runs.size { @runs[i - 1].end() <= @runs[i].first }
+
+pub fn Release.new(date: Date) -> Release { Release { date } }
+
+// Returns none if the release doesn't list the period.
+pub fn Release.change(self, period: Index) -> Change? {
+  run = try @runs.get(@runs.partition_point(each_run => each_run.first <= period) - 1)
+  if period < run.end() { run.change(period) } else { none }
+}
+
+// The periods that the release lists, in order.
+pub fn Release.periods(self) -> List<Index> {
+  var periods = List<Index>()
+  for run in @runs {
+    for period in run.first..run.end() { periods.push(period) }
+  }
+
+  periods
+}
+
+// One more than the last period that the release lists.
+pub fn Release.end(self) -> Int { @runs.last()?.end() else 0 }
+
+// Lists one more period, which has to come after all the others.
+pub fn Release.append(edit self, period: Index, change: Change) {
+  require period >= @end()
+
+  if edit @runs.last() is some(last) and last.end() == period and last.content.extend(change) {
+    return
+  }
+
+  @runs.push(Run { first: period, content: Content.of(change) })
+}
+
+fn Run.end(self) -> Int { @first + @content.count() }
+
+fn Run.change(self, period: Index) -> Change {
+  require @first <= period < @end()
+
+  match @content {
+    :figures(base, digits) => :revised(:published(Figure { digits: digits[period - @first], base }))
+    :withdrawals(_) => :revised(:withdrawn)
+    :repeats(_) => :repeated
+  }
+}
+
+fn Content.of(change: Change) -> Content {
+  match change {
+    :revised(:published(published)) => :figures(published.base, [published.digits])
+    :revised(:withdrawn) => :withdrawals(1)
+    :repeated => :repeats(1)
+  }
+}
+
+fn Content.count(self) -> Size {
+  match self {
+    :figures(_, digits) => digits.size
+    :withdrawals(count) | :repeats(count) => count
+  }
+}
+
+// Returns false if the change is of another kind or on another base, and so needs its own run.
+fn Content.extend(edit self, change: Change) -> Bool {
+  match edit self {
+    :figures(base, digits) => {
+      :revised(:published(published)) = change else return false
+      if published.base != base { return false }
+      digits.push(published.digits)
+    }
+    :withdrawals(count) => {
+      if change is not :revised(:withdrawn) { return false }
+      count += 1
+    }
+    :repeats(count) => {
+      if change is not :repeated { return false }
+      count += 1
+    }
+  }
+
+  true
+}
