@@ -1,4 +1,5 @@
 // One day's release of one series, stored as runs of consecutive periods.
+import bytes { Bytes }
 import time { Date }
 import ./figure { Base, Digits, Entry, Figure }
 import ./period { Index, index_limit }
@@ -18,6 +19,8 @@ data Run { first: Index, content: Content }
 pub type Release { pub readonly date: Date, runs: List<Run> = [] }
   claim every run in @runs { run.first < run.end() <= index_limit }
   claim every i in 1..@runs.size { @runs[i - 1].end() <= @runs[i].first }
+
+pub Release is Bytes
 
 pub fn Release.new(date: Date) -> Release { Release { date } }
 

@@ -1,4 +1,5 @@
 // One series, as a chain of releases that each hold only what they revised.
+import bytes { Bytes }
 import time { Date }
 import ./figure { Entry }
 import ./period { Frequency, Index, Period }
@@ -18,6 +19,8 @@ pub data BrokenChain {}
 
 pub type Series { pub readonly frequency: Frequency, pub readonly chain: List<Release> = [] }
   claim every i in 1..@chain.size { @chain[i - 1].date < @chain[i].date }
+
+pub Series is Bytes { is_saved = true }
 
 pub fn Series.new(frequency: Frequency) -> Series { Series { frequency } }
 

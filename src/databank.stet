@@ -1,0 +1,117 @@
+// The databank and its file. Numbers in the header are little-endian.
+//
+//   7 bytes   "VINTAGE"
+//   1 byte    the format's version
+//   4 bytes   the CRC-32 of all that follows
+//   8 bytes   the size of the directory
+//   then      the Directory, in the format of std/bytes
+//   then      each Series in that format, in the directory's order, with nothing between or after
+import bytes { Bytes }
+import crc
+import time { Date }
+import unicode
+import ./series { Series }
+
+const signature = "VINTAGE"
+const version = u8(1)
+const checked_start = 12
+const directory_start = 20
+
+// A stray space would otherwise start a second series that looks just like the first.
+pub type Name = Text
+  where not it.is_empty()
+    and it == unicode.trim(it)
+    and not it.chars.any(c => c.is_unsafe_to_print())
+
+data Listing { name: Name, size: Size }
+data Directory { as_of: Date?, listings: List<Listing> }
+Directory is Bytes { is_saved = true }
+
+pub table Unreadable | message: Str {
+  foreign            | "it isn't a databank"
+  other_version      | "it's a databank of a version that this program can't read"
+  damaged            | "the databank is damaged"
+}
+
+// A release is dated after the day that the databank is for.
+pub data TooLate { released: Date, as_of: Date }
+
+// The chains stay encoded, so that a command only pays for the series that it uses.
+pub type Databank {
+  pub readonly as_of: Date? = none,  // The day that it's for, if it was extracted from another.
+  chains: Map<Name, List<u8>> = Map(),
+}
+
+pub fn Databank.new() -> Databank { Databank {} }
+
+pub fn Databank.names(self) -> List<Name> { @chains.keys().sorted() }
+
+pub fn Databank.get(self, name: Name) -> Series? {
+  chain = try @chains.get(name)
+  stored = bytes.try_decode<Series>(chain) else fail Unreadable.damaged
+  if @too_late(stored) is not none { fail Unreadable.damaged }
+  stored
+}
+
+pub fn Databank.put(edit self, name: Name, stored: Series) {
+  if @too_late(stored) is some(refusal) { fail refusal }
+  @chains[name] = bytes.encode(stored)
+}
+
+fn Databank.too_late(self, stored: Series) -> TooLate? {
+  as_of = try @as_of
+  late = try stored.chain.first_where(release => release.date > as_of)
+  TooLate { released: late.date, as_of }
+}
+
+// The series are in order of name, so the file doesn't depend on the order of the imports.
+pub fn Databank.encode(self) -> List<u8> {
+  var listings = List<Listing>(), chains = List<u8>()
+  for name in @names() {
+    chain = @chains.get(name) else panic("that's one of its names")
+    listings.push(Listing { name, size: chain.size })
+    chains.extend(chain)
+  }
+
+  with_header(bytes.encode(Directory { as_of: @as_of, listings }), chains)
+}
+
+pub fn decode(file: [u8]) -> Databank {
+  (directory_bytes, chains) = without_header(file)
+  directory = bytes.try_decode<Directory>(directory_bytes) else fail Unreadable.damaged
+  var bank = Databank { as_of: directory.as_of }, rest = chains
+  for listing in directory.listings {
+    if listing.size > rest.size or bank.chains.has(listing.name) { fail Unreadable.damaged }
+    bank.chains[listing.name] = copy rest[..listing.size]
+    rest = rest[listing.size..]
+  }
+
+  if not rest.is_empty() { fail Unreadable.damaged }
+  bank
+}
+
+fn with_header(directory: [u8], chains: [u8]) -> List<u8> {
+  var file = copy signature.bytes
+  file.push(version)
+  file.put_le32(0)
+  file.put_le64(u64(directory.size))
+  file.extend(directory)
+  file.extend(chains)
+  file.store_le32(checked_start - 4, crc.crc32(0, file[checked_start..]))
+  file
+}
+
+// Checks the header, and returns the directory and the chains.
+fn without_header(file: [u8]) -> ([u8], [u8]) {
+  if not file.starts_with(signature) { fail Unreadable.foreign }
+  if file.size < directory_start { fail Unreadable.damaged }
+  if file[signature.size] != version { fail Unreadable.other_version }
+  if file.load_le32(checked_start - 4) != crc.crc32(0, file[checked_start..]) {
+    fail Unreadable.damaged
+  }
+
+  rest = file[directory_start..]
+  directory_size = file.load_le64(checked_start)
+  if directory_size > u64(rest.size) { fail Unreadable.damaged }
+  (rest[..Int(directory_size)], rest[Int(directory_size)..])
+}
