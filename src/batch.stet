@@ -1,0 +1,92 @@
+// The releases of one import, as read from CSV files with a row for each figure.
+import csv
+import time { Date }
+import ./databank { Name }
+import ./figure { Base, Digits, Entry, Figure }
+import ./period { Frequency, Period }
+import ./series { Edition }
+
+// `base` is required even of a file with no index in it. Otherwise a misspelled heading would put
+// an index's figures all on one base.
+const columns: List<Text> = ["released", "series", "period", "value", "base"]
+
+// What a batch has for one series.
+pub data Offer { frequency: Frequency, editions: Map<Date, Edition> = Map() }
+
+pub type Batch { pub readonly offers: Map<Name, Offer> = Map(), pub readonly rows: Int = 0 }
+
+pub data BadRow { line: Int, reason: Text }
+
+pub BadRow is Shown {
+  fn text(self) -> Text { "line {@line}: {@reason}" }
+}
+
+data Row { released: Date, name: Name, period: Period, entry: Entry }
+
+pub fn Batch.new() -> Batch { Batch {} }
+
+pub fn Batch.add_file(edit self, text: Str) {
+  var reader = csv.named_reader(text, ',')
+  if columns.first_where(column => not reader.names.has(column)) is some(missing) {
+    fail BadRow { line: 1, reason: "there's no column called {missing}" }
+  }
+
+  while reader.next() { @add_row(read_row(reader), reader.line) }
+}
+
+fn Batch.add_row(edit self, row: Row, line: Int) {
+  edit offer = @offers.get_or_insert(row.name, Offer { frequency: row.period.frequency })
+  if row.period.frequency != offer.frequency {
+    fail BadRow {
+      line,
+      reason: "{row.name} is {offer.frequency}, so it has no period {row.period}",
+    }
+  }
+
+  edit edition = offer.editions.get_or_insert(row.released, Map())
+  earlier = edition.get_or_insert(row.period.index, row.entry)
+  if earlier != row.entry {
+    fail BadRow {
+      line,
+      reason: "{row.name} {row.period} is both {earlier} and {row.entry} on {row.released}",
+    }
+  }
+
+  @rows += 1
+}
+
+fn read_row(reader: csv.Reader) -> Row {
+  released = Date.read(cell(reader, "released"))
+    else fail bad_cell(reader, "released", "a date such as 2024-04-25")
+  name = Name.of(cell(reader, "series"))
+    else fail bad_cell(reader, "series", "a printable name with no space around it")
+  described = Period.read(cell(reader, "period"))
+    else fail bad_cell(reader, "period", "a month such as 2024-03 or a quarter such as 2024-Q1")
+  Row { released, name, period: described, entry: read_entry(reader) }
+}
+
+// An empty value is refused, since it could mean either "not yet known" or "withdrawn".
+fn read_entry(reader: csv.Reader) -> Entry {
+  base = read_base(reader)
+  value = cell(reader, "value")
+  if value == "withdrawn" { return :withdrawn }
+  digits = Digits.of(value)
+    else fail bad_cell(reader, "value", "a decimal number such as -1.50, or the word withdrawn")
+  :published(Figure { digits, base })
+}
+
+fn read_base(reader: csv.Reader) -> Base {
+  text = cell(reader, "base")
+  if text.is_empty() { return none }
+  period.read_year(text) else fail bad_cell(reader, "base", "a year such as 2015, or empty")
+}
+
+fn cell(reader: csv.Reader, column: Str) -> Str {
+  from reader
+
+  reader.get(column) else panic("the columns were checked")
+}
+
+fn bad_cell(reader: csv.Reader, column: Str, wanted: Str) -> BadRow {
+  BadRow { line: reader.line, reason: "{column} must be {wanted}, not \"{cell(reader, column)}\"" }
+}
