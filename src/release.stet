@@ -40,6 +40,16 @@ pub fn Release.periods(self) -> List<Index> {
   periods
 }
 
+// The base of each run of figures that the release revised.
+pub fn Release.bases(self) -> List<Base> {
+  var bases = List<Base>()
+  for run in @runs {
+    if run.content is :figures(base, _) { bases.push(base) }
+  }
+
+  bases
+}
+
 // One more than the last period that the release lists.
 pub fn Release.end(self) -> Int { @runs.last()?.end() else 0 }
 

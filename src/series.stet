@@ -14,6 +14,12 @@ pub data Event { released: Date, entry: Entry }
 // Two different entries for one period on one day.
 pub data Conflict { period: Period, released: Date, stored: Entry, offered: Entry }
 
+pub Conflict is Shown {
+  fn text(self) -> Text {
+    "the release of {@released} already has {@period} as {@stored}, so it can't be {@offered}"
+  }
+}
+
 // A release repeats an entry that no release before it has. No import writes such a chain.
 pub data BrokenChain {}
 
