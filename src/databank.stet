@@ -36,6 +36,15 @@ pub table Unreadable | message: Str {
 // A release is dated after the day that the databank is for.
 pub data TooLate { released: Date, as_of: Date }
 
+// A databank for a day was asked about a later one, which it can't know.
+pub data UnknownDay { day: Date, as_of: Date }
+
+pub UnknownDay is Shown {
+  fn text(self) -> Text {
+    "the databank is as of {@as_of}, so it can't tell what was known on {@day}"
+  }
+}
+
 // The chains stay encoded, so that a command only pays for the series that it uses.
 pub type Databank {
   pub readonly as_of: Date? = none,  // The day that it's for, if it was extracted from another.
@@ -51,6 +60,17 @@ pub fn Databank.get(self, name: Name) -> Series? {
   stored = bytes.try_decode<Series>(chain) else fail Unreadable.damaged
   if @too_late(stored) is not none { fail Unreadable.damaged }
   stored
+}
+
+// The series as it was known on that day, or in full if there's no day.
+pub fn Databank.get_as_of(self, name: Name, day: Date?) -> Series? {
+  last_day = day else return @get(name)
+  @check_knows(last_day)
+  (try @get(name)).as_of(last_day)
+}
+
+fn Databank.check_knows(self, day: Date) {
+  if @as_of is some(as_of) and day > as_of { fail UnknownDay { day, as_of } }
 }
 
 pub fn Databank.put(edit self, name: Name, stored: Series) {

@@ -2,8 +2,9 @@
 import cli
 import io
 import system
+import time { Date }
 import ./batch { Batch }
-import ./databank { Databank, Unreadable }
+import ./databank { Databank, Name, Unreadable }
 import ./importer
 import ./reports
 import ./sheet { Sheet }
@@ -12,16 +13,20 @@ import ./sheet { Sheet }
 type Command =
   // add releases from CSV files: released,series,period,value,base
   | add(bank: cli.File, files: Files)
-  | list(bank: cli.File, Layout)  // print the series directory
+  // print the series directory
+  | list(bank: cli.File, View)
+  // print the figures that stood, of the series named or else of all
+  | show(bank: cli.File, series: List<Name>, View)
 
 type Files = List<cli.File> where it.size > 0
 
-data Layout {
-  csv: Bool,  // print CSV
+data View {
+  as_of: Date?,  // use only what was released by the end of this day
+  csv: Bool,     // print CSV
 }
 
 Command is cli.Cli { add as "import" }
-Layout is cli.Cli
+View is cli.Cli { as_of as "--as-of DATE" }
 
 data Stop { message: Text }
 
@@ -31,6 +36,8 @@ fn main() -> u8 {
     message = match e {
       Stop(stop) => stop.message
       Unreadable(reason) => "{bank_of(command).text()}: {reason.message}"
+      databank.UnknownDay(unknown) => "{unknown}"
+      reports.NotFound(missing) => missing.message
       importer.Refused(refusal) => "{refusal}"
       io.Error(reason) => "{reason.unquoted()}"
     }
@@ -43,14 +50,15 @@ fn main() -> u8 {
 
 fn bank_of(command: Command) -> read cli.File {
   match command {
-    :add(bank, _) | :list(bank, _) => bank
+    :add(bank, _) | :list(bank, _) | :show(bank, _, _) => bank
   }
 }
 
 fn run(command: Command) {
   match command {
     :add(bank, files) => import_files(bank.path(), files)
-    :list(bank, layout) => print(reports.directory(load(bank.path())), layout.csv)
+    :list(bank, view) => print(reports.directory(load(bank.path()), view.as_of), view)
+    :show(bank, names, view) => print(reports.figures(load(bank.path()), names, view.as_of), view)
   }
 }
 
@@ -74,6 +82,6 @@ fn import_files(path: Path, files: [cli.File]) {
 
 fn load(path: Path) -> Databank { databank.decode(io.read(path)) }
 
-fn print(report: Sheet, as_csv: Bool) {
-  io.with_stdout(add => add(if as_csv { report.csv() } else { report.aligned() }))
+fn print(report: Sheet, view: View) {
+  io.with_stdout(add => add(if view.csv { report.csv() } else { report.aligned() }))
 }

@@ -57,6 +57,33 @@ test "list prints the directory" with scenarios {
   })
 }
 
+test "show prints what stood at the end of a day" with scenarios {
+  with_bank(() => {
+    expect output_of("show bank --as-of 2024-02-27 --csv")
+      == "{header}2024-01-25,GDP,2023-Q3,4.90,\n2024-01-25,GDP,2023-Q4,3.3,\n"
+    expect output_of("show bank GDP --as-of 2024-02-28 --csv")
+      == "{header}2024-01-25,GDP,2023-Q3,4.90,\n2024-02-28,GDP,2023-Q4,3.2,\n"
+    expect output_of("show bank") == """
+      released    series  period       value  base
+      2024-04-10  CPI     2024-02      130.0  2015
+      2024-06-12  CPI     2024-03      109.3  2020
+      2024-04-25  GDP     2023-Q3  withdrawn
+      2024-04-25  GDP     2023-Q4       3.45
+      2024-04-25  GDP     2024-Q1       -0.0
+
+      """
+  })
+}
+
+test "a series isn't there before its first release" with scenarios {
+  with_bank(() => {
+    expect not output_of("list bank --as-of 2024-04-09").contains("CPI")
+    expect run_command("show bank CPI --as-of 2024-04-09")
+      == refused("there's no series CPI as of 2024-04-09")
+    expect run_command("show bank GDP gdp") == refused("there's no series gdp")
+  })
+}
+
 test "importing again, or in another order, gives the same file" with scenarios {
   with_bank(() => {
     _ = output_of("import bank july.csv jobs.csv releases.csv")

@@ -1,10 +1,14 @@
 // What each command that reads a databank prints.
-import ./databank { Databank }
+import time { Date }
+import ./databank { Databank, Name }
+import ./figure { Base, Entry }
 import ./period { Index, Period }
 import ./series { Series }
 import ./sheet { Sheet }
 
-pub fn directory(bank: Databank) -> Sheet {
+pub data NotFound { message: Text }
+
+pub fn directory(bank: Databank, day: Date?) -> Sheet {
   var report = Sheet([
     ("series", :left),
     ("frequency", :left),
@@ -15,7 +19,7 @@ pub fn directory(bank: Databank) -> Sheet {
     ("last_release", :left),
   ])
   for name in bank.names() {
-    stored = bank.get(name) else panic("that's one of its names")
+    stored = bank.get_as_of(name, day) else continue
     periods = stored.periods().map(index => period_text(stored, index))
     dates = stored.chain.map(release => "{release.date}")
     report.add([
@@ -31,6 +35,50 @@ pub fn directory(bank: Databank) -> Sheet {
 
   report
 }
+
+// The figure that stood for each period, in the columns that an import has. With no names, it's of
+// every series.
+pub fn figures(bank: Databank, names: [Name], day: Date?) -> Sheet {
+  var report = Sheet([
+    ("released", :left),
+    ("series", :left),
+    ("period", :left),
+    ("value", :right),
+    ("base", :left),
+  ])
+  if names.is_empty() {
+    for name in bank.names() {
+      add_figures(edit report, name, bank.get_as_of(name, day) else continue)
+    }
+  }
+
+  for name in names { add_figures(edit report, name, find(bank, name, day)) }
+  report
+}
+
+fn add_figures(edit report: Sheet, name: Name, stored: Series) {
+  for index in stored.periods() {
+    event = stored.standing(index) else panic("a release revised that period")
+    (value, base) = entry_cells(event.entry)
+    report.add(["{event.released}", name, period_text(stored, index), value, base])
+  }
+}
+
+fn find(bank: Databank, name: Name, day: Date?) -> Series {
+  bank.get_as_of(name, day)
+    else fail NotFound { message: "there's no series {name}{as_of_text(day)}" }
+}
+
+fn as_of_text(day: Date?) -> Text { day.map(date => " as of {date}") else "" }
+
+fn entry_cells(entry: Entry) -> (Text, Text) {
+  match entry {
+    :published(published) => (published.digits, base_text(published.base))
+    :withdrawn => ("withdrawn", "")
+  }
+}
+
+fn base_text(base: Base) -> Text { base.map(year => year.zero_pad(4)) else "" }
 
 fn period_text(stored: Series, index: Index) -> Text {
   "{Period { frequency: stored.frequency, index }}"

@@ -47,6 +47,17 @@ pub fn Series.standing(self, period: Index) -> Event? {
   none
 }
 
+// The series as it was at the end of that day, or none if it hadn't been released yet.
+pub fn Series.as_of(self, day: Date) -> Series? {
+  count = @count_released(day)
+  if count == 0 { return none }
+  Series { frequency: @frequency, chain: copy @chain[..count] }
+}
+
+fn Series.count_released(self, day: Date) -> Size {
+  @chain.find_where(release => release.date > day) else @chain.size
+}
+
 // Adds releases of any dates. Those that are stored from the earliest of them on are packed again,
 // since what each one revised depends on the ones before it.
 pub fn Series.add(edit self, offered: Map<Date, Edition>) {
