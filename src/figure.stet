@@ -1,4 +1,6 @@
 // Figures as they were published. They're kept as text, so that no digit is ever lost or added.
+import big { Integer }
+import ./amount { Amount }
 import ./period { Year }
 
 // A decimal number as it was written, such as 101.50, -0.0 or +.3.
@@ -20,6 +22,30 @@ pub Entry is Shown {
       :withdrawn => "withdrawn"
     }
   }
+}
+
+// How much a figure was revised by, or none if that can't be measured.
+pub fn revision(earlier: Entry, later: Entry) -> Amount? {
+  claim (result is not none)
+    == (earlier is :published(from) and later is :published(to) and from.base == to.base)
+
+  (:published(before), :published(after)) = (earlier, later) else return none
+  if before.base != after.base { return none }
+  subtract(after, before)
+}
+
+// This is the only place where a figure becomes a number.
+fn subtract(later: Figure, earlier: Figure) -> Amount {
+  proved require later.base == earlier.base
+
+  amount_of(later.digits).minus(amount_of(earlier.digits))
+}
+
+fn amount_of(digits: Digits) -> Amount {
+  (whole, after_point) = digits.cut('.')
+  fraction = after_point else ""
+  units = Integer.parse_decimal(whole + fraction, digits.size) else panic("it's a decimal number")
+  Amount { units, places: fraction.size }
 }
 
 fn is_decimal(text: Str) -> Bool {

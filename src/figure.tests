@@ -13,3 +13,31 @@ test "an entry prints its digits and its base" {
   expect "{Entry.published(Figure { digits: "-0.0", base: none })}" == "-0.0"
   expect "{Entry.withdrawn}" == "withdrawn"
 }
+
+fn published(digits: Digits, base: Base = none) -> Entry { :published(Figure { digits, base }) }
+
+test "a revision is exact" {
+  (earlier, later, expected) = each(
+    ("0.1", "0.3", "0.2"),
+    ("3.3", "3.25", "-0.05"),
+    ("-.5", "+.5", "1.0"),
+    ("-0.0", "0", "0.0"),
+    ("007", "5", "-2"),
+    ("99999999999999999999.99", "100000000000000000000", "0.01"),
+    ("0.000000000000000000000001", "1", "0.999999999999999999999999"),
+  )
+  expect "{try revision(published(earlier), published(later))}" == expected
+}
+
+test "a figure of thousands of digits can be revised" {
+  nines = "9".repeat(6000)
+  expect "{try revision(published("0"), published(nines))}" == nines
+}
+
+test "there's no revision across bases or a withdrawal" {
+  expect revision(
+    published("131.4", 2015),
+    each(published("109.5", 2020), published("1"), :withdrawn),
+  ) is none
+  expect revision(:withdrawn, published("1")) is none
+}

@@ -6,6 +6,7 @@ import time { Date }
 import ./batch { Batch }
 import ./databank { Databank, Name, Unreadable }
 import ./importer
+import ./period { Period }
 import ./reports
 import ./sheet { Sheet }
 
@@ -17,6 +18,8 @@ type Command =
   | list(bank: cli.File, View)
   // print the figures that stood, of the series named or else of all
   | show(bank: cli.File, series: List<Name>, View)
+  // print each change to one figure, such as that for 2024-03 or 2024-Q1
+  | history(bank: cli.File, series: Name, period: Period, View)
 
 type Files = List<cli.File> where it.size > 0
 
@@ -50,7 +53,7 @@ fn main() -> u8 {
 
 fn bank_of(command: Command) -> read cli.File {
   match command {
-    :add(bank, _) | :list(bank, _) | :show(bank, _, _) => bank
+    :add(bank, _) | :list(bank, _) | :show(bank, _, _) | :history(bank, _, _, _) => bank
   }
 }
 
@@ -59,6 +62,8 @@ fn run(command: Command) {
     :add(bank, files) => import_files(bank.path(), files)
     :list(bank, view) => print(reports.directory(load(bank.path()), view.as_of), view)
     :show(bank, names, view) => print(reports.figures(load(bank.path()), names, view.as_of), view)
+    :history(bank, name, described, view) =>
+      print(reports.history(load(bank.path()), name, described, view.as_of), view)
   }
 }
 

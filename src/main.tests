@@ -84,6 +84,45 @@ test "a series isn't there before its first release" with scenarios {
   })
 }
 
+test "history measures no revision across a rebasing" with scenarios {
+  with_bank(() => {
+    expect output_of("history bank CPI 2024-03") == """
+      released    value  base  revision  event
+      2024-04-10  131.0  2015            first
+      2024-04-20  131.4  2015       0.4  revised
+      2024-05-15  109.5  2020            rebased
+      2024-06-12  109.3  2020      -0.2  revised
+
+      """
+    expect output_of("history bank CPI 2024-03 --as-of 2024-04-19 --csv")
+      == "released,value,base,revision,event\n2024-04-10,131.0,2015,,first\n"
+  })
+}
+
+test "history measures no revision across a withdrawal" with scenarios {
+  with_bank(() => {
+    write_file("again.csv", "{header}2024-08-01,GDP,2023-Q3,4.4,\n")
+    _ = output_of("import bank again.csv")
+    expect output_of("history bank GDP 2023-Q3") == """
+      released        value  base  revision  event
+      2024-01-25       4.90                  first
+      2024-04-25  withdrawn                  withdrawn
+      2024-08-01        4.4                  reinstated
+
+      """
+  })
+}
+
+test "history needs a period that had been released" with scenarios {
+  with_bank(() => {
+    expect run_command("history bank GDP 2024-Q1 --as-of 2024-04-24")
+      == refused("GDP has no figure for 2024-Q1 as of 2024-04-24")
+    expect run_command("history bank GDP 2024-01")
+      == refused("GDP is quarterly, so it has no period 2024-01")
+    expect run_command("history bank GDP 2024").exit_code == 2
+  })
+}
+
 test "importing again, or in another order, gives the same file" with scenarios {
   with_bank(() => {
     _ = output_of("import bank july.csv jobs.csv releases.csv")

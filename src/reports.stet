@@ -64,6 +64,50 @@ fn add_figures(edit report: Sheet, name: Name, stored: Series) {
   }
 }
 
+// Each change to one figure, oldest first.
+pub fn history(bank: Databank, name: Name, described: Period, day: Date?) -> Sheet {
+  stored = find(bank, name, day)
+  if described.frequency != stored.frequency {
+    fail NotFound { message: "{name} is {stored.frequency}, so it has no period {described}" }
+  }
+
+  events = stored.history(described.index)
+  if events.is_empty() {
+    fail NotFound { message: "{name} has no figure for {described}{as_of_text(day)}" }
+  }
+
+  var report = Sheet([
+    ("released", :left),
+    ("value", :right),
+    ("base", :left),
+    ("revision", :right),
+    ("event", :left),
+  ])
+  var previous: Entry? = none
+  for event in events {
+    (value, base) = entry_cells(event.entry)
+    revision = if previous is some(entry) { figure.revision(entry, event.entry) } else { none }
+    revision_text = revision.map(amount => "{amount}") else ""
+    report.add(["{event.released}", value, base, revision_text, event_name(previous, event.entry)])
+    previous = event.entry
+  }
+
+  report
+}
+
+fn event_name(previous: Entry?, entry: Entry) -> Str {
+  match (previous, entry) {
+    (_, :withdrawn) => "withdrawn"
+    (none, :published(_)) => "first"
+    (some(:withdrawn), :published(_)) => "reinstated"
+    (some(:published(before)), :published(after)) => if before.base == after.base {
+      "revised"
+    } else {
+      "rebased"
+    }
+  }
+}
+
 fn find(bank: Databank, name: Name, day: Date?) -> Series {
   bank.get_as_of(name, day)
     else fail NotFound { message: "there's no series {name}{as_of_text(day)}" }
