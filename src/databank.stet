@@ -65,11 +65,23 @@ pub fn Databank.get(self, name: Name) -> Series? {
 // The series as it was known on that day, or in full if there's no day.
 pub fn Databank.get_as_of(self, name: Name, day: Date?) -> Series? {
   last_day = day else return @get(name)
-  @check_knows(last_day)
   (try @get(name)).as_of(last_day)
 }
 
-fn Databank.check_knows(self, day: Date) {
+// The databank for that day: every release up to its end, and no trace of any later one.
+pub fn Databank.extract(self, day: Date) -> Databank {
+  @check_knows(day)
+  var extracted = Databank { as_of: day }
+  for name in @names() {
+    known = @get_as_of(name, day) else continue
+    extracted.chains[name] = bytes.encode(known)
+  }
+
+  extracted
+}
+
+// Fails if the databank is for an earlier day than this one.
+pub fn Databank.check_knows(self, day: Date) {
   if @as_of is some(as_of) and day > as_of { fail UnknownDay { day, as_of } }
 }
 

@@ -20,6 +20,8 @@ type Command =
   | show(bank: cli.File, series: List<Name>, View)
   // print each change to one figure, such as that for 2024-03 or 2024-Q1
   | history(bank: cli.File, series: Name, period: Period, View)
+  // write a standalone databank of what was known on a day
+  | extract(bank: cli.File, Extract)
 
 type Files = List<cli.File> where it.size > 0
 
@@ -28,8 +30,14 @@ data View {
   csv: Bool,     // print CSV
 }
 
+data Extract {
+  as_of: Date,    // keep what was released by the end of this day
+  out: cli.File,  // the new databank, which mustn't exist yet
+}
+
 Command is cli.Cli { add as "import" }
 View is cli.Cli { as_of as "--as-of DATE" }
+Extract is cli.Cli { as_of as "--as-of DATE", out as "-o --out FILE" }
 
 data Stop { message: Text }
 
@@ -53,17 +61,23 @@ fn main() -> u8 {
 
 fn bank_of(command: Command) -> read cli.File {
   match command {
-    :add(bank, _) | :list(bank, _) | :show(bank, _, _) | :history(bank, _, _, _) => bank
+    :add(bank, _)
+      | :list(bank, _)
+      | :show(bank, _, _)
+      | :history(bank, _, _, _)
+      | :extract(bank, _) => bank
   }
 }
 
 fn run(command: Command) {
   match command {
     :add(bank, files) => import_files(bank.path(), files)
-    :list(bank, view) => print(reports.directory(load(bank.path()), view.as_of), view)
-    :show(bank, names, view) => print(reports.figures(load(bank.path()), names, view.as_of), view)
+    :list(bank, view) => print(reports.directory(load(bank.path(), view.as_of), view.as_of), view)
+    :show(bank, names, view) =>
+      print(reports.figures(load(bank.path(), view.as_of), names, view.as_of), view)
     :history(bank, name, described, view) =>
-      print(reports.history(load(bank.path()), name, described, view.as_of), view)
+      print(reports.history(load(bank.path(), view.as_of), name, described, view.as_of), view)
+    :extract(bank, options) => write_extract(bank.path(), options.as_of, options.out.path())
   }
 }
 
@@ -85,7 +99,19 @@ fn import_files(path: Path, files: [cli.File]) {
   )
 }
 
-fn load(path: Path) -> Databank { databank.decode(io.read(path)) }
+// It never replaces a file, since that may be the only copy of the later releases.
+fn write_extract(path: Path, day: Date, out: Path) {
+  extracted = load(path, day).extract(day)
+  io.save_new(out, extracted.encode())
+  Console.print("extracted {extracted.names().size} series as of {day}")
+}
+
+// Reads a databank in order to ask it about a day, or else about all that it has.
+fn load(path: Path, day: Date?) -> Databank {
+  bank = databank.decode(io.read(path))
+  if day is some(asked) { bank.check_knows(asked) }
+  bank
+}
 
 fn print(report: Sheet, view: View) {
   io.with_stdout(add => add(if view.csv { report.csv() } else { report.aligned() }))
