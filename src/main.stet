@@ -20,6 +20,8 @@ type Command =
   | show(bank: cli.File, series: List<Name>, View)
   // print each change to one figure, such as that for 2024-03 or 2024-Q1
   | history(bank: cli.File, series: Name, period: Period, View)
+  // measure the typical revisions, of the series named or else of all
+  | revisions(bank: cli.File, series: List<Name>, View)
   // write a standalone databank of what was known on a day
   | extract(bank: cli.File, Extract)
 
@@ -65,19 +67,22 @@ fn bank_of(command: Command) -> read cli.File {
       | :list(bank, _)
       | :show(bank, _, _)
       | :history(bank, _, _, _)
+      | :revisions(bank, _, _)
       | :extract(bank, _) => bank
   }
 }
 
 fn run(command: Command) {
   match command {
-    :add(bank, files) => import_files(bank.path(), files)
-    :list(bank, view) => print(reports.directory(load(bank.path(), view.as_of), view.as_of), view)
-    :show(bank, names, view) =>
-      print(reports.figures(load(bank.path(), view.as_of), names, view.as_of), view)
-    :history(bank, name, described, view) =>
-      print(reports.history(load(bank.path(), view.as_of), name, described, view.as_of), view)
-    :extract(bank, options) => write_extract(bank.path(), options.as_of, options.out.path())
+    :add(file, files) => import_files(file.path(), files)
+    :list(file, view) => print_report(file.path(), view, reports.directory)
+    :show(file, names, view) =>
+      print_report(file.path(), view, (bank, day) => reports.figures(bank, names, day))
+    :history(file, name, described, view) =>
+      print_report(file.path(), view, (bank, day) => reports.history(bank, name, described, day))
+    :revisions(file, names, view) =>
+      print_report(file.path(), view, (bank, day) => reports.typical_revisions(bank, names, day))
+    :extract(file, options) => write_extract(file.path(), options.as_of, options.out.path())
   }
 }
 
@@ -101,18 +106,14 @@ fn import_files(path: Path, files: [cli.File]) {
 
 // It never replaces a file, since that may be the only copy of the later releases.
 fn write_extract(path: Path, day: Date, out: Path) {
-  extracted = load(path, day).extract(day)
+  extracted = databank.decode(io.read(path)).extract(day)
   io.save_new(out, extracted.encode())
   Console.print("extracted {extracted.names().size} series as of {day}")
 }
 
-// Reads a databank in order to ask it about a day, or else about all that it has.
-fn load(path: Path, day: Date?) -> Databank {
+fn print_report<E>(path: Path, view: View, make: fn(Databank, Date?) -> Sheet fails E) {
   bank = databank.decode(io.read(path))
-  if day is some(asked) { bank.check_knows(asked) }
-  bank
-}
-
-fn print(report: Sheet, view: View) {
+  if view.as_of is some(day) { bank.check_knows(day) }
+  report = make(bank, view.as_of)
   io.with_stdout(add => add(if view.csv { report.csv() } else { report.aligned() }))
 }

@@ -123,6 +123,22 @@ test "history needs a period that had been released" with scenarios {
   })
 }
 
+test "revisions are measured for each series and base" with scenarios {
+  with_bank(() => {
+    expect output_of("revisions bank") == """
+      series  base  measure  count    mean  mean_abs  median_abs  largest  largest_in
+      CPI     2015  step         1   0.400     0.400       0.400      0.4  2024-03
+      CPI     2015  total        2   0.200     0.200       0.200      0.4  2024-03
+      CPI     2020  step         1  -0.200     0.200       0.200     -0.2  2024-03
+      GDP           step         2  0.0750    0.1750      0.1750     0.25  2023-Q4
+      GDP           total        2  0.0750    0.0750      0.0750     0.15  2023-Q4
+
+      """
+    expect output_of("revisions bank GDP --as-of 2024-02-28 --csv").lines()[1]
+      == "GDP,,step,1,-0.100,0.100,0.100,-0.1,2023-Q4"
+  })
+}
+
 test "an extract is the same file as if nothing later had been imported" with scenarios {
   with_bank(() => {
     write_file("early.csv", releases.lines()[..5].join("\n"))

@@ -3,6 +3,7 @@ import time { Date }
 import ./databank { Databank, Name }
 import ./figure { Base, Entry }
 import ./period { Index, Period }
+import ./revisions
 import ./series { Series }
 import ./sheet { Sheet }
 
@@ -46,22 +47,15 @@ pub fn figures(bank: Databank, names: [Name], day: Date?) -> Sheet {
     ("value", :right),
     ("base", :left),
   ])
-  if names.is_empty() {
-    for name in bank.names() {
-      add_figures(edit report, name, bank.get_as_of(name, day) else continue)
+  for_each_series(bank, names, day, (name, stored) => {
+    for index in stored.periods() {
+      event = stored.standing(index) else panic("a release revised that period")
+      (value, base) = entry_cells(event.entry)
+      report.add(["{event.released}", name, period_text(stored, index), value, base])
     }
-  }
+  })
 
-  for name in names { add_figures(edit report, name, find(bank, name, day)) }
   report
-}
-
-fn add_figures(edit report: Sheet, name: Name, stored: Series) {
-  for index in stored.periods() {
-    event = stored.standing(index) else panic("a release revised that period")
-    (value, base) = entry_cells(event.entry)
-    report.add(["{event.released}", name, period_text(stored, index), value, base])
-  }
 }
 
 // Each change to one figure, oldest first.
@@ -105,6 +99,47 @@ fn event_name(previous: Entry?, entry: Entry) -> Str {
     } else {
       "rebased"
     }
+  }
+}
+
+// With no names, it's of every series.
+pub fn typical_revisions(bank: Databank, names: [Name], day: Date?) -> Sheet {
+  var report = Sheet([
+    ("series", :left),
+    ("base", :left),
+    ("measure", :left),
+    ("count", :right),
+    ("mean", :right),
+    ("mean_abs", :right),
+    ("median_abs", :right),
+    ("largest", :right),
+    ("largest_in", :left),
+  ])
+  for_each_series(bank, names, day, (name, stored) => {
+    for summary in revisions.summarize(stored) {
+      report.add([
+        name,
+        base_text(summary.base),
+        "{summary.measure}",
+        "{summary.count}",
+        "{summary.mean}",
+        "{summary.mean_absolute}",
+        "{summary.median_absolute}",
+        "{summary.largest.amount}",
+        period_text(stored, summary.largest.period),
+      ])
+    }
+  })
+
+  report
+}
+
+// Visits the series that are named, or else all that had been released by that day.
+fn for_each_series(bank: Databank, names: [Name], day: Date?, visit: fn(Name, Series)) {
+  if names.is_empty() {
+    for name in bank.names() { visit(name, bank.get_as_of(name, day) else continue) }
+  } else {
+    for name in names { visit(name, find(bank, name, day)) }
   }
 }
 
