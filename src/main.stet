@@ -93,12 +93,14 @@ fn import_files(path: Path, files: [cli.File]) {
     releases.add_file(text) catch e { fail Stop { message: "{file.text()}: {e}" } }
   }
 
+  var warnings = List<Text>()
   io.update(path, contents => {
     var bank = if contents is some(saved) { databank.decode(saved) } else { Databank.new() }
-    importer.add_batch(edit bank, releases)
+    warnings = importer.add_batch(edit bank, releases)
     bank.encode()
   })
 
+  for warning in warnings { io.print_error("vintage: warning: {warning}") }
   Console.print(
     "imported {releases.rows.with_noun("row", "rows")} of {releases.offers.size} series"
   )

@@ -199,6 +199,20 @@ test "importing again, or in another order, gives the same file" with scenarios 
   })
 }
 
+test "a withdrawal of nothing gets a warning, and hides a figure that's imported later"
+    with scenarios {
+  with_bank(() => {
+    write_file("gone.csv", "{header}2024-08-01,JOBS,2024-06,withdrawn,\n")
+    expect run_command("import bank gone.csv") == CommandResult {
+      stdout: "imported 1 row of 1 series\n",
+      stderr: "vintage: warning: JOBS: the release of 2024-08-01 withdraws 2024-06, which has no earlier figure\n",
+    }
+
+    _ = output_of("import bank jobs.csv")
+    expect output_of("show bank JOBS --csv") == "{header}2024-08-01,JOBS,2024-06,withdrawn,\n"
+  })
+}
+
 test "a refused import stores none of its files" with scenarios {
   (row, message) = each(
     (
