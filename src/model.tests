@@ -19,8 +19,8 @@ table Value | digits: Str | hundredths: Int | base: Str {
 
 data Row { day: Day, is_second_series: Bool, month: Month, value: Value }
 
-type Import = List<Row> where it.size <= 5
-type Imports = List<Import> where it.size <= 10
+// Generated lists are mostly short, which would seldom give one figure three releases.
+type Imports = [[Row; 2]; 24]
 
 fn Row.name(self) -> Str {
   if @is_second_series { "B" } else { "A" }
@@ -137,7 +137,9 @@ test "every command agrees with a plain list of rows" (imports: Imports, day: Da
   set_time_limit(120s)
   scenarios.run(main.main, autostart: false, () => {
     var accepted = List<Row>()
-    for rows in [[]] + imports {
+    write_file("in.csv", header)
+    expect run_command("import bank in.csv").exit_code == 0
+    for rows in imports {
       write_file("in.csv", csv_of(rows))
       is_refused = contradicts_itself(accepted + rows)
       expect run_command("import bank in.csv").exit_code == if is_refused { 1 } else { 0 }
