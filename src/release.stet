@@ -22,19 +22,42 @@ pub type Release { pub readonly date: Date, runs: List<Run> = [] }
 
 pub Release is Bytes
 
-pub fn Release.new(date: Date) -> Release { Release { date } }
+pub fn Release.new(date: Date) -> Release {
+  claim result.date == date and result.end() == 0
+  claim every period: Index { result.says(period) is none }
+
+  Release { date }
+}
 
 // Returns none if the release doesn't list the period.
 pub fn Release.change(self, period: Index) -> Change? {
+  claim result == @says(period)
+
+  proof runs_are_apart(@runs)
+  spec found = @runs.partition_point(each_run => each_run.first <= period) - 1
+  proof only_run_decides(@runs, period, found)
   run = try @runs.get(@runs.partition_point(each_run => each_run.first <= period) - 1)
   if period < run.end() { run.change(period) } else { none }
 }
 
 // The periods that the release lists, in order.
 pub fn Release.periods(self) -> List<Index> {
+  claim every period: Index { result.has(period) == (@says(period) is not none) }
+
   var periods = List<Index>()
-  for run in @runs {
-    for period in run.first..run.end() { periods.push(period) }
+  for at, run in @runs {
+    invariant every other: Index {
+      periods.has(other) == (change_in(@runs[..at], other) is not none)
+    }
+
+    for period in run.first..run.end() {
+      invariant every other: Index {
+        periods.has(other)
+          == (change_in(@runs[..at], other) is not none or run.first <= other < period)
+      }
+
+      periods.push(period)
+    }
   }
 
   periods
@@ -56,6 +79,11 @@ pub fn Release.end(self) -> Int { @runs.last()?.end() else 0 }
 // Lists one more period, which has to come after all the others.
 pub fn Release.append(edit self, period: Index, change: Change) {
   require period >= @end()
+
+  // A period reads back just as it was listed, and no other period is affected.
+  claim @says(period) == change
+  claim every other: Index { other == period or @says(other) == (old self).says(other) }
+  claim @date == old @date and @end() == period + 1
 
   if edit @runs.last() is some(last) and last.end() == period and last.content.extend(change) {
     return
@@ -110,4 +138,38 @@ fn Content.extend(edit self, change: Change) -> Bool {
   }
 
   true
+}
+
+// The rest of this file is only for the proofs.
+
+// What `change` returns, found by looking through every run.
+pub spec fn Release.says(self, period: Index) -> Change? { change_in(@runs, period) }
+
+spec fn change_in(runs: [Run], period: Index) -> Change? {
+  run = runs.last() else return none
+  if run.first <= period < run.end() { return run.change(period) }
+  change_in(runs[..runs.size - 1], period)
+}
+
+proof fn runs_are_apart(runs: [Run]) {
+  require every i in 1..runs.size { runs[i - 1].end() <= runs[i].first }
+
+  claim every j in 0..runs.size {
+    every i in 0..j { runs[i].end() <= runs[j].first }
+  }
+
+  if runs.size > 0 { runs_are_apart(runs[..runs.size - 1]) }
+}
+
+proof fn only_run_decides(runs: [Run], period: Index, at: Int) {
+  require every i in 0..runs.size { i == at or not (runs[i].first <= period < runs[i].end()) }
+
+  claim change_in(runs, period)
+    == if 0 <= at < runs.size and runs[at].first <= period < runs[at].end() {
+      some(runs[at].change(period))
+    } else {
+      none
+    }
+
+  if runs.size > 0 { only_run_decides(runs[..runs.size - 1], period, at) }
 }
