@@ -3,7 +3,7 @@ import bytes { Bytes }
 import time { Date }
 import ./figure { Entry }
 import ./period { Frequency, Index, Period }
-import ./release { Release }
+import ./release { Change, Release }
 
 // All that one release lists, whether or not it's a revision.
 pub type Edition = Map<Index, Entry>
@@ -40,7 +40,11 @@ pub fn Series.history(self, period: Index) -> List<Event> {
 
 // The newest change to a period, which may be its withdrawal.
 pub fn Series.standing(self, period: Index) -> Event? {
-  for _, release in reverse @chain {
+  claim result?.entry == latest(@chain, period)
+
+  for at, release in reverse @chain {
+    invariant latest(@chain, period) == latest(@chain[..at], period)
+
     if event_in(release, period) is some(event) { return event }
   }
 
@@ -49,6 +53,14 @@ pub fn Series.standing(self, period: Index) -> Event? {
 
 // The series as it was at the end of that day, or none if it hadn't been released yet.
 pub fn Series.as_of(self, day: Date) -> Series? {
+  claim (result is none) == (every release in @chain { release.date > day })
+  claim if result is some(known) {
+    known.frequency == @frequency
+      and known.chain == @chain[..known.chain.size]
+      and every i, release in @chain { (i < known.chain.size) == (release.date <= day) }
+  }
+
+  proof dates_ascend(@chain)
   count = @count_released(day)
   if count == 0 { return none }
   Series { frequency: @frequency, chain: copy @chain[..count] }
@@ -61,30 +73,33 @@ fn Series.count_released(self, day: Date) -> Size {
 // Adds releases of any dates. Those that are stored from the earliest of them on are packed again,
 // since what each one revised depends on the ones before it.
 pub fn Series.add(edit self, offered: Map<Date, Edition>) {
-  earliest = offered.keys().min() else return
-  kept = @chain.count(release => release.date < earliest)
-  var known = known_after(@chain[..kept])
-  var editions = unpack(@chain[kept..], known)
-  for released, edition in offered {
-    edit merged = editions.get_or_insert(released, Map())
-    for index, entry in edition {
-      stored = merged.get_or_insert(index, entry)
-      if stored != entry {
-        fail Conflict {
-          period: Period { frequency: @frequency, index },
-          released,
-          stored,
-          offered: entry,
-        }
+  // Each release then says what was offered for it and what it said before, and nothing else.
+  claim if succeeds {
+    every day: Date {
+      every period: Index {
+        stated(@chain, day, period)
+          == (entry_in(offered, day, period) else stated(old @chain, day, period))
       }
     }
   }
 
-  @chain.truncate(kept)
-  for released in editions.keys().sorted() {
-    edition = editions.get(released) else panic("that's one of its keys")
-    @chain.push(pack(released, edition, edit known))
+  // No stored entry is altered, even by one that's offered in its place.
+  claim every day: Date {
+    every period: Index {
+      if stated(old @chain, day, period) is some(entry) { stated(@chain, day, period) == entry }
+    }
   }
+
+  claim @frequency == old @frequency
+
+  earliest = offered.keys().min() else return
+  proof dates_ascend(@chain)
+  kept = @chain.find_where(release => release.date >= earliest) else @chain.size
+  var editions = unpack(@chain, kept)
+  merge(edit editions, offered, @frequency)
+  proof earlier_days_ignore_the_rest(@chain, kept)
+  @chain.truncate(kept)
+  pack_all(edit @chain, editions)
 }
 
 fn event_in(release: Release, period: Index) -> Event? {
@@ -94,44 +109,293 @@ fn event_in(release: Release, period: Index) -> Event? {
 
 // The entry that stands for each period, after these releases.
 fn known_after(chain: [Release]) -> Map<Index, Entry> {
+  claim every period: Index { result.get(period) == latest(chain, period) }
+
   var known = Map<Index, Entry>()
-  for release in chain {
-    for period in release.periods() {
-      if release.change(period) is some(:revised(entry)) { known[period] = entry }
-    }
+  for at, release in chain {
+    invariant every period: Index { known.get(period) == latest(chain[..at], period) }
+
+    apply(edit known, release)
   }
 
   known
 }
 
-// Writes the releases out in full, given what was known before the first of them.
-fn unpack(chain: [Release], known_before: Map<Index, Entry>) -> Map<Date, Edition> {
-  var editions = Map<Date, Edition>(), known = copy known_before
-  for release in chain {
-    var edition: Edition = Map()
-    for period in release.periods() {
-      if release.change(period) is some(:revised(entry)) { known[period] = entry }
-      edition[period] = known.get(period) else fail BrokenChain {}
+fn apply(edit known: Map<Index, Entry>, release: Release) {
+  claim every period: Index {
+    known.get(period) == (revised_by(release, period) else (old known).get(period))
+  }
+
+  periods = release.periods()
+  for at, period in periods {
+    invariant every other: Index {
+      known.get(other)
+        == if periods[..at].has(other) {
+          revised_by(release, other) else (old known).get(other)
+        } else {
+          (old known).get(other)
+        }
     }
 
-    editions[release.date] = edition
+    if release.change(period) is some(:revised(entry)) { known[period] = entry }
+  }
+}
+
+// Writes out in full the releases from the position `start` on.
+fn unpack(chain: [Release], start: Size) -> Map<Date, Edition> {
+  require start <= chain.size
+
+  claim if succeeds {
+    every day: Date {
+      result.has(day) == (any i in start..chain.size { chain[i].date == day })
+    }
+  }
+
+  claim if succeeds {
+    every day: Date {
+      every period: Index {
+        if result.has(day) { entry_in(result, day, period) == stated(chain, day, period) }
+      }
+    }
+  }
+
+  var editions = Map<Date, Edition>(), known = known_after(chain[..start])
+  for at in start..chain.size {
+    invariant every period: Index { known.get(period) == latest(chain[..at], period) }
+    invariant every day: Date {
+      editions.has(day) == (any i in start..at { chain[i].date == day })
+    }
+
+    invariant every day: Date {
+      every period: Index {
+        if editions.has(day) {
+          entry_in(editions, day, period) == stated(chain[..at], day, period)
+        }
+      }
+    }
+
+    apply(edit known, chain[at])
+    editions[chain[at].date] = edition_of(chain[at], known)
   }
 
   editions
 }
 
-// Makes the release that takes `known` to what the edition says, and applies it to `known`.
-fn pack(released: Date, edition: Edition, edit known: Map<Index, Entry>) -> Release {
-  var packed = Release.new(released)
-  for period in edition.keys().sorted() {
-    entry = edition.get(period) else panic("that's one of its keys")
-    if known.get(period) == entry {
-      packed.append(period, :repeated)
-    } else {
-      packed.append(period, :revised(entry))
-      known[period] = entry
+// `known` is what stood just after the release.
+fn edition_of(release: Release, known: Map<Index, Entry>) -> Edition {
+  claim if succeeds {
+    every period: Index {
+      result.get(period) == if release.says(period) is none { none } else { known.get(period) }
     }
   }
 
+  var edition: Edition = Map()
+  periods = release.periods()
+  for at, period in periods {
+    invariant every other: Index {
+      edition.get(other) == if periods[..at].has(other) { known.get(other) } else { none }
+    }
+
+    edition[period] = known.get(period) else fail BrokenChain {}
+  }
+
+  edition
+}
+
+fn merge(edit editions: Map<Date, Edition>, offered: Map<Date, Edition>, frequency: Frequency) {
+  claim if succeeds {
+    every day: Date {
+      editions.has(day) == ((old editions).has(day) or offered.has(day))
+    }
+  }
+
+  claim if succeeds {
+    every day: Date {
+      every period: Index {
+        agrees(
+          entry_in(editions, day, period),
+          entry_in(old editions, day, period),
+          entry_in(offered, day, period),
+        )
+      }
+    }
+  }
+
+  for released, edition in offered {
+    invariant every day: Date {
+      editions.has(day) == ((old editions).has(day) or (offered.has(day) and not _rest.has(day)))
+    }
+
+    invariant every day: Date {
+      every period: Index {
+        agrees(
+          entry_in(editions, day, period),
+          entry_in(old editions, day, period),
+          if _rest.has(day) { none } else { entry_in(offered, day, period) },
+        )
+      }
+    }
+
+    merge_edition(edit editions.get_or_insert(released, Map()), edition, released, frequency)
+  }
+}
+
+fn merge_edition(edit merged: Edition, offered: Edition, released: Date, frequency: Frequency) {
+  claim if succeeds {
+    every period: Index {
+      agrees(merged.get(period), (old merged).get(period), offered.get(period))
+    }
+  }
+
+  for index, entry in offered {
+    invariant every period: Index {
+      agrees(
+        merged.get(period),
+        (old merged).get(period),
+        if _rest.has(period) { none } else { offered.get(period) },
+      )
+    }
+
+    stored = merged.get_or_insert(index, entry)
+    if stored != entry {
+      fail Conflict { period: Period { frequency, index }, released, stored, offered: entry }
+    }
+  }
+}
+
+// Appends a release for each edition.
+fn pack_all(edit chain: List<Release>, editions: Map<Date, Edition>) {
+  proved require is_in_order(chain)
+  proved require every day, _ in editions {
+    every release in chain { release.date < day }
+  }
+
+  claim is_in_order(chain)
+  claim every day: Date {
+    every period: Index {
+      stated(chain, day, period)
+        == if editions.has(day) {
+          entry_in(editions, day, period)
+        } else {
+          stated(old chain, day, period)
+        }
+    }
+  }
+
+  var known = known_after(chain)
+  days = editions.keys().sorted()
+  prove every day: Date { days.has(day) == editions.has(day) }
+  prove every i in 1..days.size { days[i - 1] < days[i] }
+  for at, released in days {
+    invariant is_in_order(chain)
+    invariant if at < days.size and chain.size > 0 { chain[chain.size - 1].date < days[at] }
+    invariant every period: Index { known.get(period) == latest(chain, period) }
+    invariant every day: Date {
+      every period: Index {
+        stated(chain, day, period)
+          == if days[..at].has(day) {
+            entry_in(editions, day, period)
+          } else {
+            stated(old chain, day, period)
+          }
+      }
+    }
+
+    edition = editions.get(released) else panic("that's one of its keys")
+    packed = pack(released, edition, known)
+    apply(edit known, packed)
+    chain.push(packed)
+  }
+}
+
+// Makes the release that says what the edition does, when `known` is what stood just before it.
+fn pack(released: Date, edition: Edition, known: Map<Index, Entry>) -> Release {
+  claim result.date == released
+  claim every period: Index {
+    result.says(period) == change_to(edition.get(period), known.get(period))
+  }
+
+  var packed = Release.new(released)
+  periods = edition.keys().sorted()
+  prove every period: Index { periods.has(period) == edition.has(period) }
+  for at, period in periods {
+    invariant packed.date == released
+    invariant every other: Index {
+      packed.says(other)
+        == if periods[..at].has(other) {
+          change_to(edition.get(other), known.get(other))
+        } else {
+          none
+        }
+    }
+
+    entry = edition.get(period) else panic("that's one of its keys")
+    packed.append(period, if known.get(period) == entry { :repeated } else { :revised(entry) })
+  }
+
   packed
+}
+
+// The rest of this file is only for the proofs.
+
+// What the release of that day published for a period, whether as a revision or as a repeat.
+spec fn stated(chain: [Release], day: Date, period: Index) -> Entry? {
+  claim if result is not none {
+    any release in chain { release.date == day }
+  }
+
+  last = chain.last() else return none
+  if last.date != day { return stated(chain[..chain.size - 1], day, period) }
+  if last.says(period) is none { none } else { latest(chain, period) }
+}
+
+spec fn latest(chain: [Release], period: Index) -> Entry? {
+  last = chain.last() else return none
+  revised_by(last, period) else latest(chain[..chain.size - 1], period)
+}
+
+spec fn revised_by(release: Release, period: Index) -> Entry? {
+  if release.says(period) is some(:revised(entry)) { entry } else { none }
+}
+
+spec fn entry_in(editions: Map<Date, Edition>, day: Date, period: Index) -> Entry? {
+  if editions.get(day) is some(edition) { edition.get(period) } else { none }
+}
+
+// Whether `merged` is whichever of the other two there is, and both if there are both.
+spec fn agrees(merged: Entry?, stored: Entry?, offered: Entry?) -> Bool {
+  merged == (offered else stored) and merged == (stored else offered)
+}
+
+spec fn change_to(listed: Entry?, known: Entry?) -> Change? {
+  entry = try listed
+  if known == entry { :repeated } else { :revised(entry) }
+}
+
+spec fn is_in_order(chain: [Release]) -> Bool {
+  every i in 1..chain.size { chain[i - 1].date < chain[i].date }
+}
+
+proof fn dates_ascend(chain: [Release]) {
+  require is_in_order(chain)
+
+  claim every j in 0..chain.size {
+    every i in 0..j { chain[i].date < chain[j].date }
+  }
+
+  if chain.size > 0 { dates_ascend(chain[..chain.size - 1]) }
+}
+
+proof fn earlier_days_ignore_the_rest(chain: [Release], kept: Int) {
+  require 0 <= kept <= chain.size
+
+  claim every day: Date {
+    every period: Index {
+      if every i in kept..chain.size { chain[i].date != day } {
+        stated(chain, day, period) == stated(chain[..kept], day, period)
+      }
+    }
+  }
+
+  if chain.size > kept { earlier_days_ignore_the_rest(chain[..chain.size - 1], kept) }
 }
