@@ -56,6 +56,17 @@ pub fn Databank.new() -> Databank { Databank {} }
 pub fn Databank.names(self) -> List<Name> { @chains.keys().sorted() }
 
 pub fn Databank.get(self, name: Name) -> Series? {
+  claim if not @chains.has(name) { succeeds and result is none }
+  claim every stored: Series {
+    if @holds(name, stored) {
+      if @as_of is some(day) and stored.chain.any(release => release.date > day) {
+        fails
+      } else {
+        succeeds and result == stored
+      }
+    }
+  }
+
   chain = try @chains.get(name)
   stored = bytes.try_decode<Series>(chain) else fail Unreadable.damaged
   if @too_late(stored) is not none { fail Unreadable.damaged }
@@ -70,9 +81,52 @@ pub fn Databank.get_as_of(self, name: Name, day: Date?) -> Series? {
 
 // The databank for that day: every release up to its end, and no trace of any later one.
 pub fn Databank.extract(self, day: Date) -> Databank {
+  claim if succeeds { result.as_of == day }
+
+  // Each series in it had been released by that day, and has no later release.
+  claim if succeeds {
+    every _, chain in result.chains {
+      any known: Series {
+        bytes.spells(chain, known)
+          and not known.chain.is_empty()
+          and every release in known.chain { release.date <= day }
+      }
+    }
+  }
+
+  // It has each series that had been released, as that was on the day, and no other.
+  claim if succeeds {
+    every name, _ in result.chains { @chains.has(name) }
+  }
+
+  claim every name: Name {
+    every stored: Series {
+      if succeeds and @holds(name, stored) {
+        if stored.as_of(day) is some(known) {
+          result.holds(name, known)
+        } else {
+          not result.chains.has(name)
+        }
+      }
+    }
+  }
+
   @check_knows(day)
   var extracted = Databank { as_of: day }
-  for name in @names() {
+  for name, _ in @chains {
+    invariant every other, _ in extracted.chains { @chains.has(other) and not _rest.has(other) }
+    invariant every other: Name {
+      every stored: Series {
+        if not _rest.has(other) and @holds(other, stored) {
+          if stored.as_of(day) is some(known) {
+            extracted.holds(other, known)
+          } else {
+            not extracted.chains.has(other)
+          }
+        }
+      }
+    }
+
     known = @get_as_of(name, day) else continue
     extracted.chains[name] = bytes.encode(known)
   }
@@ -86,6 +140,14 @@ pub fn Databank.check_knows(self, day: Date) {
 }
 
 pub fn Databank.put(edit self, name: Name, stored: Series) {
+  // A databank for a day takes a series exactly when it has no later release.
+  claim fails == (@as_of is some(day) and stored.chain.any(release => release.date > day))
+  claim if succeeds { @holds(name, stored) }
+  claim @as_of == old @as_of
+  claim every other: Name {
+    (succeeds and other == name) or @chains.get(other) == (old @chains).get(other)
+  }
+
   if @too_late(stored) is some(refusal) { fail refusal }
   @chains[name] = bytes.encode(stored)
 }
@@ -146,4 +208,8 @@ fn without_header(file: [u8]) -> ([u8], [u8]) {
   directory_size = file.load_le64(checked_start)
   if directory_size > u64(rest.size) { fail Unreadable.damaged }
   (rest[..Int(directory_size)], rest[Int(directory_size)..])
+}
+
+spec fn Databank.holds(self, name: Name, stored: Series) -> Bool {
+  @chains.get(name) is some(chain) and bytes.spells(chain, stored)
 }

@@ -31,7 +31,11 @@ pub Series is Bytes { is_saved = true }
 pub fn Series.new(frequency: Frequency) -> Series { Series { frequency } }
 
 // The periods that any release lists, in order.
-pub fn Series.periods(self) -> List<Index> { known_after(@chain).keys().sorted() }
+pub fn Series.periods(self) -> List<Index> {
+  claim every period: Index { result.has(period) == (latest(@chain, period) is not none) }
+
+  known_after(@chain).keys().sorted()
+}
 
 // Each change to a period, oldest first.
 pub fn Series.history(self, period: Index) -> List<Event> {
@@ -42,13 +46,25 @@ pub fn Series.history(self, period: Index) -> List<Event> {
 pub fn Series.standing(self, period: Index) -> Event? {
   claim result?.entry == latest(@chain, period)
 
-  for at, release in reverse @chain {
-    invariant latest(@chain, period) == latest(@chain[..at], period)
-
-    if event_in(release, period) is some(event) { return event }
+  // It was published just so on its day, and no later release has said anything else.
+  claim if result is some(event) { stated(@chain, event.released, period) == event.entry }
+  claim every day: Date {
+    if stated(@chain, day, period) is some(entry) {
+      result is some(event) and (day < event.released or entry == event.entry)
+    }
   }
 
-  none
+  // A figure that stands was released after each withdrawal of its period.
+  claim every day: Date {
+    if stated(@chain, day, period) == :withdrawn and result is some(event) {
+      event.entry is :withdrawn or event.released > day
+    }
+  }
+
+  proof dates_ascend(@chain)
+  at = @chain.find_last_where(release => event_in(release, period) is not none)
+  proof last_revision_stands(@chain, period, at else -1)
+  event_in(@chain[try at], period)
 }
 
 // The series as it was at the end of that day, or none if it hadn't been released yet.
@@ -60,14 +76,21 @@ pub fn Series.as_of(self, day: Date) -> Series? {
       and every i, release in @chain { (i < known.chain.size) == (release.date <= day) }
   }
 
+  // It says all that was released up to that day, just as it was released, and nothing later.
+  claim if result is some(known) {
+    every released: Date {
+      every period: Index {
+        stated(known.chain, released, period)
+          == if released <= day { stated(@chain, released, period) } else { none }
+      }
+    }
+  }
+
   proof dates_ascend(@chain)
-  count = @count_released(day)
+  count = @chain.find_where(release => release.date > day) else @chain.size
+  proof earlier_days_ignore_the_rest(@chain, count)
   if count == 0 { return none }
   Series { frequency: @frequency, chain: copy @chain[..count] }
-}
-
-fn Series.count_released(self, day: Date) -> Size {
-  @chain.find_where(release => release.date > day) else @chain.size
 }
 
 // Adds releases of any dates. Those that are stored from the earliest of them on are packed again,
@@ -398,4 +421,22 @@ proof fn earlier_days_ignore_the_rest(chain: [Release], kept: Int) {
   }
 
   if chain.size > kept { earlier_days_ignore_the_rest(chain[..chain.size - 1], kept) }
+}
+
+// `at` is the position of the last release that revised the period, or -1.
+proof fn last_revision_stands(chain: [Release], period: Index, at: Int) {
+  require is_in_order(chain), -1 <= at < chain.size
+  require at == -1 or revised_by(chain[at], period) is not none
+  require every i in at + 1..chain.size { revised_by(chain[i], period) is none }
+
+  claim latest(chain, period) == if at == -1 { none } else { revised_by(chain[at], period) }
+  claim at == -1 or stated(chain, chain[at].date, period) == latest(chain, period)
+  claim every day: Date {
+    if stated(chain, day, period) is some(entry) {
+      at >= 0 and (day < chain[at].date or latest(chain, period) == entry)
+    }
+  }
+
+  dates_ascend(chain)
+  if at < chain.size - 1 { last_revision_stands(chain[..chain.size - 1], period, at) }
 }
