@@ -160,31 +160,73 @@ fn Databank.too_late(self, stored: Series) -> TooLate? {
 
 // The series are in order of name, so the file doesn't depend on the order of the imports.
 pub fn Databank.encode(self) -> List<u8> {
-  var listings = List<Listing>(), chains = List<u8>()
-  for name in @names() {
-    chain = @chains.get(name) else panic("that's one of its names")
-    listings.push(Listing { name, size: chain.size })
-    chains.extend(chain)
-  }
-
+  (listings, chains) = join_chains(@chains)
   with_header(bytes.encode(Directory { as_of: @as_of, listings }), chains)
 }
 
 pub fn decode(file: [u8]) -> Databank {
   (directory_bytes, chains) = without_header(file)
   directory = bytes.try_decode<Directory>(directory_bytes) else fail Unreadable.damaged
-  var bank = Databank { as_of: directory.as_of }, rest = chains
-  for listing in directory.listings {
-    if listing.size > rest.size or bank.chains.has(listing.name) { fail Unreadable.damaged }
-    bank.chains[listing.name] = copy rest[..listing.size]
+  Databank { as_of: directory.as_of, chains: split_chains(directory.listings, chains) }
+}
+
+// A databank that has been written reads back the same.
+pub proof fn reads_back(bank: Databank) { claim decode(bank.encode()) == bank }
+
+fn join_chains(chains: Map<Name, List<u8>>) -> (List<Listing>, List<u8>) {
+  claim lays_out(result.0, result.1, chains)
+
+  var listings = List<Listing>(), joined = List<u8>()
+  names = chains.keys().sorted()
+  prove every name: Name { names.has(name) == chains.has(name) }
+  prove every j in 0..names.size {
+    every i in 0..j { names[i] != names[j] }
+  }
+
+  for at, name in names {
+    invariant listings.size == at
+      and joined == listings.flat_map(listing => chain_of(chains, listing))
+    invariant every i, listing in listings {
+      listing.name == names[i] and listing.size == chain_of(chains, listing).size
+    }
+
+    chain = chains.get(name) else panic("that's one of its keys")
+    listings.push(Listing { name, size: chain.size })
+    joined.extend(chain)
+  }
+
+  prove every i, name in names { listings[i].name == name }
+  (listings, joined)
+}
+
+fn split_chains(listings: [Listing], joined: [u8]) -> Map<Name, List<u8>> {
+  claim every written: Map<Name, List<u8>> {
+    if lays_out(listings, joined, written) { succeeds and result == written }
+  }
+
+  var chains = Map<Name, List<u8>>(), rest = joined
+  for at, listing in listings {
+    invariant every written: Map<Name, List<u8>> {
+      if lays_out(listings, joined, written) {
+        rest == listings[at..].flat_map(later => chain_of(written, later)) and every name: Name {
+          chains.get(name)
+            == if any i in 0..at { listings[i].name == name } { written.get(name) } else { none }
+        }
+      }
+    }
+
+    if listing.size > rest.size or chains.has(listing.name) { fail Unreadable.damaged }
+    chains[listing.name] = copy rest[..listing.size]
     rest = rest[listing.size..]
   }
 
   if not rest.is_empty() { fail Unreadable.damaged }
-  bank
+  chains
 }
 
 fn with_header(directory: [u8], chains: [u8]) -> List<u8> {
+  claim without_header(result) == (directory, chains)
+
   var file = copy signature.bytes
   file.push(version)
   file.put_le32(0)
@@ -210,6 +252,24 @@ fn without_header(file: [u8]) -> ([u8], [u8]) {
   (rest[..Int(directory_size)], rest[Int(directory_size)..])
 }
 
+// The rest of this file is only for the proofs.
+
 spec fn Databank.holds(self, name: Name, stored: Series) -> Bool {
   @chains.get(name) is some(chain) and bytes.spells(chain, stored)
+}
+
+// Whether the listings name each chain once with its size, and `joined` has them in that order.
+spec fn lays_out(listings: [Listing], joined: [u8], chains: Map<Name, List<u8>>) -> Bool {
+  (every name: Name {
+    chains.has(name) == any listing in listings { listing.name == name }
+  })
+    and (every j in 0..listings.size {
+      every i in 0..j { listings[i].name != listings[j].name }
+    })
+    and (every listing in listings { listing.size == chain_of(chains, listing).size })
+    and joined == listings.flat_map(listing => chain_of(chains, listing))
+}
+
+spec fn chain_of(chains: Map<Name, List<u8>>, listing: Listing) -> List<u8> {
+  chains.get(listing.name) else []
 }

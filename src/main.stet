@@ -3,8 +3,10 @@ import cli
 import io
 import system
 import time { Date }
+import ./amount { Amount }
 import ./batch { Batch }
 import ./databank { Databank, Name, Unreadable }
+import ./figure
 import ./importer
 import ./period { Period }
 import ./reports
@@ -42,6 +44,12 @@ View is cli.Cli { as_of as "--as-of DATE" }
 Extract is cli.Cli { as_of as "--as-of DATE", out as "-o --out FILE" }
 
 data Stop { message: Text }
+
+// A file is only ever written whole: by an import, or as an extract under a name that was free.
+claim never uses files except [files.read, io.update, io.save_new]
+
+// Nothing is subtracted but by the one function that has to be given figures on the same base.
+claim never uses Amount.minus except [figure.subtract]
 
 fn main() -> u8 {
   command = cli.read<Command>("vintage") catch e { return cli.report(e) }
@@ -108,6 +116,12 @@ fn import_files(path: Path, files: [cli.File]) {
 
 // It never replaces a file, since that may be the only copy of the later releases.
 fn write_extract(path: Path, day: Date, out: Path) {
+  claim before io.save_new(_, saved, _) {
+    any Databank.extract(_, asked) returned extracted {
+      asked == day and saved == extracted.encode()
+    }
+  }
+
   extracted = databank.decode(io.read(path)).extract(day)
   io.save_new(out, extracted.encode())
   Console.print("extracted {extracted.names().size} series as of {day}")

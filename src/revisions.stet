@@ -64,6 +64,10 @@ fn total_of(index: Index, entries: [Entry]) -> Revision? {
 }
 
 fn between(index: Index, earlier: Entry, later: Entry) -> Revision? {
+  claim if result is some(found) {
+    [earlier, later].all(entry => entry is :published(compared) and compared.base == found.base)
+  }
+
   amount = try figure.revision(earlier, later)
   :published(revised) = later else panic("only figures have a revision")
   Revision { period: index, base: revised.base, amount }
