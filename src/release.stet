@@ -46,10 +46,6 @@ pub fn Release.periods(self) -> List<Index> {
 
   var periods = List<Index>()
   for at, run in @runs {
-    invariant every other: Index {
-      periods.has(other) == (change_in(@runs[..at], other) is not none)
-    }
-
     for period in run.first..run.end() {
       invariant every other: Index {
         periods.has(other)

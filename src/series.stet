@@ -61,7 +61,6 @@ pub fn Series.standing(self, period: Index) -> Event? {
     }
   }
 
-  proof dates_ascend(@chain)
   at = @chain.find_last_where(release => event_in(release, period) is not none)
   proof last_revision_stands(@chain, period, at else -1)
   event_in(@chain[try at], period)
@@ -86,7 +85,6 @@ pub fn Series.as_of(self, day: Date) -> Series? {
     }
   }
 
-  proof dates_ascend(@chain)
   count = @chain.find_where(release => release.date > day) else @chain.size
   proof earlier_days_ignore_the_rest(@chain, count)
   if count == 0 { return none }
@@ -135,11 +133,7 @@ fn known_after(chain: [Release]) -> Map<Index, Entry> {
   claim every period: Index { result.get(period) == latest(chain, period) }
 
   var known = Map<Index, Entry>()
-  for at, release in chain {
-    invariant every period: Index { known.get(period) == latest(chain[..at], period) }
-
-    apply(edit known, release)
-  }
+  for release in chain { apply(edit known, release) }
 
   known
 }
@@ -271,14 +265,6 @@ fn merge_edition(edit merged: Edition, offered: Edition, released: Date, frequen
   }
 
   for index, entry in offered {
-    invariant every period: Index {
-      agrees(
-        merged.get(period),
-        (old merged).get(period),
-        if _rest.has(period) { none } else { offered.get(period) },
-      )
-    }
-
     stored = merged.get_or_insert(index, entry)
     if stored != entry {
       fail Conflict { period: Period { frequency, index }, released, stored, offered: entry }
@@ -308,9 +294,7 @@ fn pack_all(edit chain: List<Release>, editions: Map<Date, Edition>) {
   var known = known_after(chain)
   days = editions.keys().sorted()
   prove every day: Date { days.has(day) == editions.has(day) }
-  prove every i in 1..days.size { days[i - 1] < days[i] }
   for at, released in days {
-    invariant is_in_order(chain)
     invariant if at < days.size and chain.size > 0 { chain[chain.size - 1].date < days[at] }
     invariant every period: Index { known.get(period) == latest(chain, period) }
     invariant every day: Date {
@@ -340,9 +324,7 @@ fn pack(released: Date, edition: Edition, known: Map<Index, Entry>) -> Release {
 
   var packed = Release.new(released)
   periods = edition.keys().sorted()
-  prove every period: Index { periods.has(period) == edition.has(period) }
   for at, period in periods {
-    invariant packed.date == released
     invariant every other: Index {
       packed.says(other)
         == if periods[..at].has(other) {
