@@ -157,6 +157,8 @@ test "an extract from before every release is empty" with scenarios {
     expect output_of("extract bank --as-of 2024-01-24 -o a")
       == "extracted 0 series as of 2024-01-24\n"
     expect output_of("show a --csv") == header
+    expect output_of("list a").lines()[1..].join("\n") == "This databank is as of 2024-01-24."
+    expect output_of("list a --csv").lines().size == 1
   })
 }
 

@@ -34,6 +34,7 @@ pub fn directory(bank: Databank, day: Date?) -> Sheet {
     ])
   }
 
+  if bank.as_of is some(as_of) { report.footer = "This databank is as of {as_of}.\n" }
   report
 }
 

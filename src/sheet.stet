@@ -2,7 +2,11 @@
 import csv
 import unicode { Align }
 
-pub type Sheet { alignments: List<Align>, rows: List<List<Text>> }
+pub type Sheet {
+  alignments: List<Align>,
+  rows: List<List<Text>>,
+  pub footer: Text = "",  // For people only, so it's left out of the CSV.
+}
 
 pub fn Sheet.new(columns: [(Text, Align)]) -> Sheet {
   Sheet {
@@ -17,7 +21,7 @@ pub fn Sheet.add(edit self, take row: List<Text>) {
   @rows.push(row)
 }
 
-pub fn Sheet.aligned(self) -> Text { unicode.format_table(@rows, @alignments) }
+pub fn Sheet.aligned(self) -> Text { unicode.format_table(@rows, @alignments) + @footer }
 
 pub fn Sheet.csv(self) -> Text {
   var writer = csv.Writer.for_programs(',', line_ending: :lf)
