@@ -1,4 +1,5 @@
 // These tests run the real main on a simulated machine.
+import codec
 import server/scenarios { CommandResult, check_all_or_nothing, check_concurrent }
 import server/scenarios { read_file_bytes, run_command, start_command, write_file }
 
@@ -248,8 +249,35 @@ test "a file that's missing, damaged or no databank is refused and left alone" w
   })
 }
 
+// A round trip would still pass if the reader and the writer both changed.
+test "a file of the format's first version is still read" with scenarios {
+  hex = """
+    56494e5441474501ba8d33311a0000000000000082530e50e5197e4da202df30fcfa434350491840
+    43474450185d82b23362c3c05a2ba2022b0809f7196f4da1027c53c090c2ac3c19df076145313331
+    2e3019e25e19794da1027c53c090c2ac3c19df0761453133312e3419e25e82b23362c3c0f9a3a302
+    2b0809f719234da1027c53c090c2ac3ce06244342e393043332e33199e1f19454da1027c53c090c2
+    ac3ce06143332e32199f1f197e4da2027c53c090c1549301199e1fc2ac3ce06243332e3443312e36
+    199f1f
+    """
+  with_bank(() => {
+    write_file("old", codec.from_hex(hex.replace("\n", "")) else panic("that's hex"))
+    expect output_of("show old --csv") == """
+      released,series,period,value,base
+      2024-04-20,CPI,2024-03,131.4,2015
+      2024-04-25,GDP,2023-Q3,withdrawn,
+      2024-04-25,GDP,2023-Q4,3.4,
+      2024-04-25,GDP,2024-Q1,1.6,
+
+      """
+  })
+}
+
 test "whatever fails, an import happens completely or not at all" with scenarios {
   with_bank(() => check_all_or_nothing("import bank july.csv jobs.csv", reads: ["list bank"]))
+}
+
+test "whatever fails, an extract is whole or isn't there" with scenarios {
+  with_bank(() => check_all_or_nothing("extract bank --as-of 2024-05-01 -o a", reads: ["list a"]))
 }
 
 table Concurrent | arguments: Str {
