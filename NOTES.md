@@ -8,6 +8,8 @@
 - **Is a release known on its own day?** Decided: yes. Releases have a date and no time of day, so
   two different figures for one period on one day are refused.
 - **Does a databank for a day keep the revisions before that day?** Decided: yes, all of them.
+- **What is a typical revision?** Decided: the mean, mean absolute and median absolute revision, by
+  the two measures in README.md. They are of the figures as published, and not of growth rates.
 
 ## Rules that must always hold
 1. A databank for a given day contains nothing released after it, not even a series' name.
@@ -17,3 +19,23 @@
 5. Figures on different bases are never subtracted to measure a revision.
 6. An import happens completely or not at all, and never alters a figure that I've already stored.
 7. A damaged databank is refused, and is never read as other figures or written over.
+
+## Other rules
+- A base is one four-digit year. For a base such as 1982-84, choose one year and keep to it.
+- A series is monthly or quarterly for good, and either all of its figures have a base or none has.
+- Names are case-sensitive, and can't have space around them or control characters in them.
+- A value may have a sign and any number of digits, with a point for its decimal mark. Exponents,
+  thousands separators and empty values are refused. Columns beyond the five are ignored.
+- Importing a row again changes nothing, and more periods can be added to a stored release. No
+  command removes a release, so after a wrong import, build a new databank from the corrected files.
+- A withdrawal with no earlier figure is stored with a warning, since that figure may be imported
+  later. A withdrawal covers its period on every base.
+- No date is compared with the clock or with its period, so projections can be stored.
+- `show` prints a withdrawn period as `withdrawn`. Its `released` is the day of the last change, and
+  neither it nor `history` shows a release that only repeated a figure.
+- 1.5 followed by 1.50 is a change in `history`, but isn't a `step` in `revisions`.
+- No revision is measured from a withdrawn figure to the one that reinstates its period.
+- Averages have two more places than the most precise revision in them, and ties round to even.
+  `largest` keeps its sign, and is the earliest period's if there's a tie.
+- An extract remembers its day. It refuses to import a later release, or to answer for a later day.
+- `extract` never replaces a file.
