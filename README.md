@@ -65,10 +65,11 @@ of src/databank.stet.
 - Two figures are only ever subtracted if they're on the same base.
 
 ## What's only tested
-Reading the CSV, which imports are accepted, picking the series and periods to print, printing them,
-a figure's history, and the arithmetic of revisions and their averages. Generated imports are run
-through every command but `list`, and compared with a plain list of rows. Simulations check that an
-import or an extract happens completely or not at all, despite kills, power cuts and other runs.
+Reading the command line and the CSV, which imports are accepted, passing each row to its series,
+picking the series and periods to print, printing them, a figure's history, and the arithmetic of
+revisions and their averages. Generated imports are run through every command but `list`, and
+compared with a plain list of rows. Simulations check that an import or an extract happens
+completely or not at all, despite kills, power cuts and other runs.
 
 Damage to a databank is checked for on every read, by a CRC-32 and by the rules of its structure.
 That catches accidents, and not forgery.
