@@ -6,7 +6,10 @@ const header = "released,series,period,value,base\n"
 
 // There are few of each, so that rows often meet.
 type Day = Int where 1 <= it <= 6
-type Month = Int where 1 <= it <= 3
+type Position = Int where 0 <= it <= 2
+
+const months: [Str] = ["2023-12", "2024-01", "2024-02"]
+const quarters: [Str] = ["2023-Q3", "2023-Q4", "2024-Q1"]
 
 table Value | digits: Str | hundredths: Int | base: Str {
   low       | "1.5"       | 150             | "2015"
@@ -17,58 +20,89 @@ table Value | digits: Str | hundredths: Int | base: Str {
   withdrawn | "withdrawn" | 0               | ""
 }
 
-data Row { day: Day, is_second_series: Bool, month: Month, value: Value }
+data Kind { is_quarterly: Bool, has_base: Bool }
+
+// A row is of its series' kind, except when its `slip` is one of these two.
+type Slip = Int where 0 <= it <= 24
+const wrong_frequency = 11
+const wrong_base = 13
+
+data Draw { day: Day, is_second_series: Bool, position: Position, value: Value, slip: Slip }
 
 // Generated lists are mostly short, which would seldom give one figure three releases.
-type Imports = [[Row; 2]; 24]
+type Imports = [[Draw; 2]; 24]
 
-fn Row.name(self) -> Str {
-  if @is_second_series { "B" } else { "A" }
+data Row { day: Day, name: Text, period: Text, digits: Text, hundredths: Int, base: Text }
+
+fn Draw.row(self, kinds: [Kind; 2]) -> Row {
+  kind = if @is_second_series { kinds[1] } else { kinds[0] }
+  is_quarterly = kind.is_quarterly != (@slip == wrong_frequency)
+  has_base = kind.has_base != (@slip == wrong_base)
+  Row {
+    day: @day,
+    name: if @is_second_series { "B" } else { "A" },
+    period: if is_quarterly { quarters[@position] } else { months[@position] },
+    digits: @value.digits,
+    hundredths: @value.hundredths,
+    base: if has_base { @value.base } else { "" },
+  }
 }
 
-fn Row.line(self) -> Text {
-  "2024-05-0{@day},{@name()},2024-0{@month},{@value.digits},{@value.base}\n"
+fn date_of(day: Day) -> Text { "2024-05-0{day}" }
+
+fn frequency_of(period: Str) -> Str {
+  if period.contains("Q") { "quarterly" } else { "monthly" }
 }
+
+fn Row.is_withdrawal(self) -> Bool { @digits == "withdrawn" }
+
+fn Row.line(self) -> Text { "{date_of(@day)},{@name},{@period},{@digits},{@base}\n" }
 
 fn csv_of(rows: [Row]) -> Text { header + rows.map(row => row.line()).join("") }
 
-fn contradicts_itself(rows: [Row]) -> Bool {
-  rows.any(a => rows.any(b => Row { ..a, value: b.value } == b and a.value != b.value))
+// Whether two rows can't be in one databank.
+fn clash(a: Row, b: Row) -> Bool {
+  if a.name != b.name { return false }
+  if frequency_of(a.period) != frequency_of(b.period) { return true }
+  if a.day == b.day and a.period == b.period and a != b { return true }
+  not a.is_withdrawal() and not b.is_withdrawal() and a.base.is_empty() != b.base.is_empty()
 }
 
+fn contradicts_itself(rows: [Row]) -> Bool { rows.any(a => rows.any(b => clash(a, b))) }
+
 // The rows that changed one figure, oldest first.
-fn changes(rows: [Row], name: Str, month: Int) -> List<Row> {
+fn changes(rows: [Row], name: Str, period: Str) -> List<Row> {
   var found =
-    rows.filter(row => row.name() == name and row.month == month).sorted_by(row => row.day)
-  found.dedup_by(row => row.value)
+    rows.filter(row => row.name == name and row.period == period).sorted_by(row => row.day)
+  found.dedup_by(row => "{row.digits} {row.base}")
   found
 }
 
 fn standing(rows: [Row]) -> List<Row> {
   var found = List<Row>()
   for name in ["A", "B"] {
-    for month in 1..=3 { found.push(changes(rows, name, month).last() else continue) }
+    for period in months + quarters { found.push(changes(rows, name, period).last() else continue) }
   }
 
   found
 }
 
-fn difference(earlier: Value, later: Value) -> Int? {
-  if earlier == :withdrawn or earlier.base != later.base { return none }
+fn difference(earlier: Row, later: Row) -> Int? {
+  if earlier.is_withdrawal() or later.is_withdrawal() or earlier.base != later.base { return none }
   later.hundredths - earlier.hundredths
 }
 
 // The revisions of one measure in hundredths, in order of period.
 fn measured(rows: [Row], name: Str, base: Str, measure: Str) -> List<Int> {
   var found = List<Int>()
-  for month in 1..=3 {
-    values = changes(rows, name, month).map(row => row.value)
+  for period in months + quarters {
+    values = changes(rows, name, period)
     if measure == "step" {
       for i in 1..values.size {
         step = difference(values[i - 1], values[i]) else continue
         if step != 0 and values[i].base == base { found.push(step) }
       }
-    } else if values.first()?.base == base and not values.has(:withdrawn) {
+    } else if values.first()?.base == base and not values.any(row => row.is_withdrawal()) {
       latest = values.last_where(value => value.base == base) else panic("the first one is")
       found.push(latest.hundredths - values[0].hundredths)
     }
@@ -85,14 +119,14 @@ fn cells_of(command: Str) -> List<List<Text>> {
 
 fn hundredths_of(cell: Str) -> F64 { 100.0 * (cell.to_float() else panic("that's a number")) }
 
-fn check_history(source: Str, rows: [Row], name: Str, month: Int) {
-  expected = changes(rows, name, month)
+fn check_history(source: Str, rows: [Row], name: Str, period: Str) {
+  expected = changes(rows, name, period)
   if expected.is_empty() { return }
-  printed = cells_of("history {source} {name} 2024-0{month}")
+  printed = cells_of("history {source} {name} {period}")
   expect printed.size == expected.size
   for i, row in expected {
-    expect printed[i][..3].join(",") == "2024-05-0{row.day},{row.value.digits},{row.value.base}"
-    match if i == 0 { none } else { difference(expected[i - 1].value, row.value) } {
+    expect printed[i][..3].join(",") == "{date_of(row.day)},{row.digits},{row.base}"
+    match if i == 0 { none } else { difference(expected[i - 1], row) } {
       some(revision) => expect hundredths_of(printed[i][3]) == F64(revision)
       none => expect printed[i][3] == ""
     }
@@ -103,6 +137,8 @@ fn check_revisions(source: Str, rows: [Row]) {
   var printed = cells_of("revisions {source}")
   for name in ["A", "B"] {
     for (base, measure) in [
+      ("", "step"),
+      ("", "total"),
       ("2015", "step"),
       ("2015", "total"),
       ("2020", "step"),
@@ -133,13 +169,15 @@ fn is_rounded(cell: Str, sum: Int, count: Int) -> Bool {
   2 * (units * count * 100 - sum * scale).abs() <= count * 100
 }
 
-test "every command agrees with a plain list of rows" (imports: Imports, day: Day) with scenarios {
+test "every command agrees with a plain list of rows" (kinds: [Kind; 2], imports: Imports, day: Day)
+    with scenarios {
   set_time_limit(120s)
   scenarios.run(main.main, autostart: false, () => {
     var accepted = List<Row>()
     write_file("in.csv", header)
     expect run_command("import bank in.csv").exit_code == 0
-    for rows in imports {
+    for draws in imports {
+      rows = draws.map(draw => draw.row(kinds))
       write_file("in.csv", csv_of(rows))
       is_refused = contradicts_itself(accepted + rows)
       expect run_command("import bank in.csv").exit_code == if is_refused { 1 } else { 0 }
@@ -147,11 +185,11 @@ test "every command agrees with a plain list of rows" (imports: Imports, day: Da
     }
 
     known = accepted.filter(row => row.day <= day)
-    as_of = "--as-of 2024-05-0{day}"
+    as_of = "--as-of {date_of(day)}"
     expect run_command("extract bank {as_of} -o extract").exit_code == 0
     for (source, rows) in [("bank", accepted), ("bank {as_of}", known), ("extract", known)] {
       expect run_command("show {source} --csv").stdout == csv_of(standing(rows))
-      for month in 1..=3 { check_history(source, rows, "A", month) }
+      for period in months + quarters { check_history(source, rows, "A", period) }
       check_revisions(source, rows)
     }
 
