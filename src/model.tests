@@ -1,5 +1,5 @@
 // Compares the whole program with a plain list of the rows that it has accepted.
-import server/scenarios { read_file_bytes, run_command, write_file }
+import server/scenarios { CommandResult, read_file_bytes, run_command, write_file }
 import ./main
 
 const header = "released,series,period,value,base\n"
@@ -87,86 +87,155 @@ fn standing(rows: [Row]) -> List<Row> {
   found
 }
 
-fn difference(earlier: Row, later: Row) -> Int? {
-  if earlier.is_withdrawal() or later.is_withdrawal() or earlier.base != later.base { return none }
-  later.hundredths - earlier.hundredths
+fn places_of(row: Row) -> Int { (row.digits.cut('.').1 else "").size }
+
+fn decimal(units: Int, places: Int) -> Text {
+  scale = 10.pow(places)
+  "{if units < 0 { "-" } else { "" }}{units.abs() / scale}.{(units.abs() % scale).zero_pad(places)}"
 }
 
-// The revisions of one measure in hundredths, in order of period.
-fn measured(rows: [Row], name: Str, base: Str, measure: Str) -> List<Int> {
-  var found = List<Int>()
+data Difference { period: Text, base: Text, hundredths: Int, places: Int }
+
+fn Difference.digits(self) -> Text { decimal(@hundredths * 10.pow(@places) / 100, @places) }
+
+fn difference(earlier: Row, later: Row) -> Difference? {
+  if earlier.is_withdrawal() or later.is_withdrawal() or earlier.base != later.base { return none }
+  Difference {
+    period: later.period,
+    base: later.base,
+    hundredths: later.hundredths - earlier.hundredths,
+    places: max(places_of(earlier), places_of(later)),
+  }
+}
+
+// The revisions of one measure, in order of period.
+fn measured(rows: [Row], name: Str, measure: Str) -> List<Difference> {
+  var found = List<Difference>()
   for period in months + quarters {
     values = changes(rows, name, period)
     if measure == "step" {
       for i in 1..values.size {
         step = difference(values[i - 1], values[i]) else continue
-        if step != 0 and values[i].base == base { found.push(step) }
+        if step.hundredths != 0 { found.push(step) }
       }
-    } else if values.first()?.base == base and not values.any(row => row.is_withdrawal()) {
-      latest = values.last_where(value => value.base == base) else panic("the first one is")
-      found.push(latest.hundredths - values[0].hundredths)
+    } else if values.first() is some(first) and not values.any(row => row.is_withdrawal()) {
+      latest = values.last_where(row => row.base == first.base) else panic("the first one is")
+      found.push(difference(first, latest) else panic("they're on one base"))
     }
   }
 
   found
 }
 
-// The cells of each line that a command prints, after the headings.
-fn cells_of(command: Str) -> List<List<Text>> {
-  printed = run_command("{command} --csv").stdout
-  printed.lines().map(line => line.split(',').map(cell => copy cell)).split_off(1)
+fn mean_of(hundredths: [Int], places: Int) -> Text {
+  units = hundredths.sum().mul_div(10.pow(places), 100 * hundredths.size, :half_even)
+  decimal(units else panic("there's a number"), places)
 }
 
-fn hundredths_of(cell: Str) -> F64 { 100.0 * (cell.to_float() else panic("that's a number")) }
-
-fn check_history(source: Str, rows: [Row], name: Str, period: Str) {
-  expected = changes(rows, name, period)
-  if expected.is_empty() { return }
-  printed = cells_of("history {source} {name} {period}")
-  expect printed.size == expected.size
-  for i, row in expected {
-    expect printed[i][..3].join(",") == "{date_of(row.day)},{row.digits},{row.base}"
-    match if i == 0 { none } else { difference(expected[i - 1], row) } {
-      some(revision) => expect hundredths_of(printed[i][3]) == F64(revision)
-      none => expect printed[i][3] == ""
-    }
-  }
+// The cells from `count` on.
+fn summary_of(revisions: [Difference]) -> Text {
+  places = 2 + (revisions.map(revision => revision.places).max() else panic("there's a revision"))
+  signed = revisions.map(revision => revision.hundredths)
+  sizes = signed.map(hundredths => hundredths.abs()).sorted()
+  middle = [sizes[(sizes.size - 1) / 2], sizes[sizes.size / 2]]
+  largest = revisions.first_where(revision => revision.hundredths.abs() == sizes.last())
+    else panic("it's one of them")
+  averages = "{mean_of(signed, places)},{mean_of(sizes, places)},{mean_of(middle, places)}"
+  "{revisions.size},{averages},{largest.digits()},{largest.period}"
 }
 
-fn check_revisions(source: Str, rows: [Row]) {
-  var printed = cells_of("revisions {source}")
+fn revisions_of(rows: [Row]) -> Text {
+  var printed = "series,base,measure,count,mean,mean_abs,median_abs,largest,largest_in\n"
   for name in ["A", "B"] {
-    for (base, measure) in [
-      ("", "step"),
-      ("", "total"),
-      ("2015", "step"),
-      ("2015", "total"),
-      ("2020", "step"),
-      ("2020", "total"),
-    ] {
-      revisions = measured(rows, name, base, measure)
-      if revisions.is_empty() { continue }
-      cells = printed.remove(0)
-      count = revisions.size
-      sizes = revisions.map(revision => revision.abs()).sorted()
-      expect cells[..4].join(",") == "{name},{base},{measure},{count}"
-      expect is_rounded(cells[4], revisions.sum(), count)
-      expect is_rounded(cells[5], sizes.sum(), count)
-      expect is_rounded(cells[6], sizes[(count - 1) / 2] + sizes[count / 2], 2)
-      largest = revisions.first_where(revision => revision.abs() == sizes[count - 1])
-        else panic("it's one of them")
-      expect hundredths_of(cells[7]) == F64(largest)
+    for base in ["", "2015", "2020"] {
+      for measure in ["step", "total"] {
+        revisions = measured(rows, name, measure).filter(revision => revision.base == base)
+        if revisions.is_empty() { continue }
+        printed.add("{name},{base},{measure},{summary_of(revisions)}\n")
+      }
     }
   }
 
-  expect printed.is_empty()
+  printed
 }
 
-// Whether a cell is within half of its last place of the mean of `count` numbers of hundredths.
-fn is_rounded(cell: Str, sum: Int, count: Int) -> Bool {
-  scale = 10.pow((cell.cut('.').1 else "").size)
-  units = cell.replace(".", "").to_int() else return false
-  2 * (units * count * 100 - sum * scale).abs() <= count * 100
+fn event_of(previous: Row?, row: Row) -> Str {
+  if row.is_withdrawal() { return "withdrawn" }
+  earlier = previous else return "first"
+  if earlier.is_withdrawal() { return "reinstated" }
+  if earlier.base == row.base { "revised" } else { "rebased" }
+}
+
+fn history_of(events: [Row]) -> Text {
+  var printed = "released,value,base,revision,event\n"
+  for i, row in events {
+    revision = if i == 0 { none } else { difference(events[i - 1], row)?.digits() }
+    event = event_of(events.get(i - 1), row)
+    printed.add("{date_of(row.day)},{row.digits},{row.base},{revision else ""},{event}\n")
+  }
+
+  printed
+}
+
+fn directory_of(rows: [Row]) -> Text {
+  var printed = "series,frequency,from,to,releases,first_release,last_release\n"
+  for name in ["A", "B"] {
+    own = rows.filter(row => row.name == name)
+    if own.is_empty() { continue }
+    periods = own.map(row => row.period).sorted()
+    dates = Set.of(own.map(row => date_of(row.day))).keys().sorted()
+    printed.add("{name},{frequency_of(periods[0])},{periods[0]},{periods[periods.size - 1]},")
+    printed.add("{dates.size},{dates[0]},{dates[dates.size - 1]}\n")
+  }
+
+  printed
+}
+
+fn printing(stdout: Text) -> CommandResult { CommandResult { stdout } }
+
+fn refused(message: Str) -> CommandResult {
+  CommandResult { exit_code: 1, stderr: "vintage: {message}\n" }
+}
+
+// Runs every report on a file that should hold these rows, as of a day or else in full. A refusal
+// is compared whole too, since it could give away a later release.
+fn check_reports(file: Str, held: [Row], day: Day?) {
+  rows = held.filter(row => row.day <= (day else row.day))
+  source = "{file} --csv{day.map(last => " --as-of {date_of(last)}") else ""}"
+  as_of = day.map(last => " as of {date_of(last)}") else ""
+  expect run_command("list {source}") == printing(directory_of(rows))
+  expect run_command("show {source}") == printing(csv_of(standing(rows)))
+  expect run_command("revisions {source}") == printing(revisions_of(rows))
+  for name in ["A", "B"] {
+    own = rows.filter(row => row.name == name)
+    if own.is_empty() {
+      for command in [
+        "show {source} {name}",
+        "revisions {source} {name}",
+        "history {source} {name} 2024-01",
+      ] {
+        expect run_command(command) == refused("there's no series {name}{as_of}")
+      }
+
+      continue
+    }
+
+    expect run_command("show {source} {name}") == printing(csv_of(standing(own)))
+    expect run_command("revisions {source} {name}") == printing(revisions_of(own))
+    frequency = frequency_of(own[0].period)
+    for period in months + quarters {
+      events = changes(own, name, period)
+      expected = if frequency_of(period) != frequency {
+        refused("{name} is {frequency}, so it has no period {period}")
+      } else if events.is_empty() {
+        refused("{name} has no figure for {period}{as_of}")
+      } else {
+        printing(history_of(events))
+      }
+
+      expect run_command("history {source} {name} {period}") == expected
+    }
+  }
 }
 
 test "every command agrees with a plain list of rows" (kinds: [Kind; 2], imports: Imports, day: Day)
@@ -187,11 +256,9 @@ test "every command agrees with a plain list of rows" (kinds: [Kind; 2], imports
     known = accepted.filter(row => row.day <= day)
     as_of = "--as-of {date_of(day)}"
     expect run_command("extract bank {as_of} -o extract").exit_code == 0
-    for (source, rows) in [("bank", accepted), ("bank {as_of}", known), ("extract", known)] {
-      expect run_command("show {source} --csv").stdout == csv_of(standing(rows))
-      for period in months + quarters { check_history(source, rows, "A", period) }
-      check_revisions(source, rows)
-    }
+    check_reports("bank", accepted, none)
+    check_reports("bank", accepted, day)
+    check_reports("extract", known, none)
 
     // Neither a later release nor the order of the imports leaves a trace in the extract.
     write_file("in.csv", csv_of(known.reversed()))
