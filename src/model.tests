@@ -238,32 +238,91 @@ fn check_reports(file: Str, held: [Row], day: Day?) {
   }
 }
 
+// The rows whose withdrawal is the first that's known of their period.
+fn warnings_of(rows: [Row], held: [Row]) -> Set<Text> {
+  stray = rows.filter(row => row.is_withdrawal() and changes(held, row.name, row.period)[0] == row)
+  Set.of(stray.map(row => {
+    withdrawal = "the release of {date_of(row.day)} withdraws {row.period}"
+    "vintage: warning: {row.name}: {withdrawal}, which has no earlier figure"
+  }))
+}
+
+// Imports into a file that holds `held`, and that's an extract if there's a day.
+fn check_import(file: Str, edit held: List<Row>, rows: [Row], day: Day?) {
+  before = read_file_bytes(file)
+  write_file("in.csv", csv_of(rows))
+  outcome = run_command("import {file} in.csv")
+  if contradicts_itself(held + rows) or rows.any(row => row.day > (day else row.day)) {
+    expect outcome.exit_code == 1 and outcome.stdout == "" and read_file_bytes(file) == before
+    return
+  }
+
+  held.extend(rows)
+  series_count = Set.of(rows.map(row => row.name)).size
+  expect outcome.exit_code == 0
+  expect outcome.stdout
+    == "imported {rows.size.with_noun("row", "rows")} of {series_count} series\n"
+  expect Set.of(outcome.stderr.lines().map(line => copy line)) == warnings_of(rows, held)
+}
+
+// Makes the file `bank`, and returns the rows that it took.
+fn make_bank(kinds: [Kind; 2], imports: [[Draw; 2]]) -> List<Row> {
+  var held = List<Row>()
+  check_import("bank", edit held, [], none)
+  for draws in imports {
+    check_import("bank", edit held, draws.map(draw => draw.row(kinds)), none)
+  }
+
+  held
+}
+
+// Neither a later release nor the order of the imports leaves a trace in the file `extract`.
+fn check_extract_is_of(known: [Row], day: Day) {
+  write_file("in.csv", csv_of(known.reversed()))
+  expect run_command("import early in.csv").exit_code == 0
+  expect run_command("extract early --as-of {date_of(day)} -o again").exit_code == 0
+  expect read_file_bytes("again") == read_file_bytes("extract")
+}
+
 test "every command agrees with a plain list of rows" (kinds: [Kind; 2], imports: Imports, day: Day)
     with scenarios {
   set_time_limit(120s)
   scenarios.run(main.main, autostart: false, () => {
-    var accepted = List<Row>()
-    write_file("in.csv", header)
-    expect run_command("import bank in.csv").exit_code == 0
-    for draws in imports {
-      rows = draws.map(draw => draw.row(kinds))
-      write_file("in.csv", csv_of(rows))
-      is_refused = contradicts_itself(accepted + rows)
-      expect run_command("import bank in.csv").exit_code == if is_refused { 1 } else { 0 }
-      if not is_refused { accepted.extend(rows) }
-    }
-
-    known = accepted.filter(row => row.day <= day)
-    as_of = "--as-of {date_of(day)}"
-    expect run_command("extract bank {as_of} -o extract").exit_code == 0
-    check_reports("bank", accepted, none)
-    check_reports("bank", accepted, day)
+    held = make_bank(kinds, imports)
+    known = held.filter(row => row.day <= day)
+    expect run_command("extract bank --as-of {date_of(day)} -o extract").exit_code == 0
+    check_reports("bank", held, none)
+    check_reports("bank", held, day)
     check_reports("extract", known, none)
+    check_extract_is_of(known, day)
+  })
+}
 
-    // Neither a later release nor the order of the imports leaves a trace in the extract.
-    write_file("in.csv", csv_of(known.reversed()))
-    expect run_command("import early in.csv").exit_code == 0
-    expect run_command("extract early {as_of} -o again").exit_code == 0
-    expect read_file_bytes("again") == read_file_bytes("extract")
+// The bank is small, so that a series is often missing from the extract, or from a day before it.
+test "an extract that's imported into agrees with a plain list of rows" (
+  kinds: [Kind; 2],
+  earlier: [[Draw; 2]; 3],
+  later: [Draw; 12],
+  day: Day,
+) with scenarios {
+  set_time_limit(120s)
+  scenarios.run(main.main, autostart: false, () => {
+    held = make_bank(kinds, earlier)
+    check_reports("bank", held, day)
+    expect run_command("extract bank --as-of {date_of(day)} -o extract").exit_code == 0
+    var known = held.filter(row => row.day <= day)
+    for draw in later { check_import("extract", edit known, [draw.row(kinds)], day) }
+
+    check_reports("extract", known, none)
+    check_extract_is_of(known, day)
+    for asked in 1..=day { check_reports("extract", known, asked) }
+
+    if day == 6 { return }
+    (last, next) = (date_of(day), date_of(day + 1))
+    for command in ["list", "show", "revisions", "history", "extract -o later"] {
+      operands = if command == "history" { "extract A 2024-01" } else { "extract" }
+      expect run_command("{command} {operands} --as-of {next}")
+        == refused("the databank is as of {last}, so it can't tell what was known on {next}")
+    }
   })
 }
