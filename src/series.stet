@@ -39,6 +39,21 @@ pub fn Series.periods(self) -> List<Index> {
 
 // Each change to a period, oldest first.
 pub fn Series.history(self, period: Index) -> List<Event> {
+  claim result == events_of(@chain, period)
+
+  // Each event was published just so on its day, and they're in order of day.
+  claim every event in result { stated(@chain, event.released, period) == event.entry }
+  claim every i in 1..result.size { result[i - 1].released < result[i].released }
+
+  // Nothing is left out: whatever a release said is the newest event up to its day.
+  claim every day: Date {
+    if stated(@chain, day, period) is some(entry) { entry_by(result, day) == entry }
+  }
+
+  // It ends with what stands.
+  claim result.last()?.entry == latest(@chain, period)
+
+  proof events_tell_all(@chain, period)
   @chain.filter_map(release => event_in(release, period))
 }
 
@@ -359,6 +374,19 @@ spec fn latest(chain: [Release], period: Index) -> Entry? {
   revised_by(last, period) else latest(chain[..chain.size - 1], period)
 }
 
+spec fn events_of(chain: [Release], period: Index) -> [Event] {
+  last = chain.last() else return []
+  earlier = events_of(chain[..chain.size - 1], period)
+  entry = revised_by(last, period) else return earlier
+  earlier + [Event { released: last.date, entry }]
+}
+
+// The entry of the last event that's not after the day.
+spec fn entry_by(events: [Event], day: Date) -> Entry? {
+  last = events.last() else return none
+  if last.released <= day { last.entry } else { entry_by(events[..events.size - 1], day) }
+}
+
 spec fn revised_by(release: Release, period: Index) -> Entry? {
   if release.says(period) is some(:revised(entry)) { entry } else { none }
 }
@@ -421,4 +449,20 @@ proof fn last_revision_stands(chain: [Release], period: Index, at: Int) {
 
   dates_ascend(chain)
   if at < chain.size - 1 { last_revision_stands(chain[..chain.size - 1], period, at) }
+}
+
+proof fn events_tell_all(chain: [Release], period: Index) {
+  require is_in_order(chain)
+
+  spec events = events_of(chain, period)
+  claim events.last()?.entry == latest(chain, period)
+  claim every event in events { event.released <= chain[chain.size - 1].date }
+  claim every event in events { stated(chain, event.released, period) == event.entry }
+  claim every i in 1..events.size { events[i - 1].released < events[i].released }
+  claim every day: Date {
+    if stated(chain, day, period) is some(entry) { entry_by(events, day) == entry }
+  }
+
+  dates_ascend(chain)
+  if chain.size > 0 { events_tell_all(chain[..chain.size - 1], period) }
 }
