@@ -4,7 +4,7 @@ import time { Date }
 import ./databank { Name }
 import ./figure { Base, Digits, Entry, Figure }
 import ./period { Frequency, Period }
-import ./series { Edition }
+import ./series { Edition, entry_in }
 
 // `base` is required even of a file with no index in it. Otherwise a misspelled heading would put
 // an index's figures all on one base.
@@ -23,9 +23,37 @@ pub BadRow is Shown {
 
 data Row { released: Date, name: Name, period: Period, entry: Entry }
 
-pub fn Batch.new() -> Batch { Batch {} }
+pub fn Batch.new() -> Batch {
+  claim result.offers.is_empty()
+
+  Batch {}
+}
 
 pub fn Batch.add_file(edit self, text: Str) {
+  // It reads to the end of the text, and skips no row: only the heading and the end give none.
+  claim if succeeds {
+    last csv.Reader.next returned false and read_row.calls.size == csv.Reader.next.calls.size - 2
+  }
+
+  // Each of them is offered to its own series, for its own day and period, just as it was read.
+  claim if succeeds {
+    read_row never failed and every read_row(_) returned row {
+      @offered(row.name, row.released, row.period) == row.entry
+    }
+  }
+
+  // What earlier files offered is kept, and nothing is offered that no row said.
+  claim every name: Name {
+    every released: Date {
+      every period: Period {
+        @offered(name, released, period) == (old self).offered(name, released, period)
+          or ((old self).offered(name, released, period) is none and any read_row(_) returned row {
+            row.is_about(name, released, period) and @offered(name, released, period) == row.entry
+          })
+      }
+    }
+  }
+
   var reader = csv.named_reader(text, ',')
   if columns.first_where(column => not reader.names.has(column)) is some(missing) {
     fail BadRow { line: 1, reason: "there's no column called {missing}" }
@@ -35,6 +63,25 @@ pub fn Batch.add_file(edit self, text: Str) {
 }
 
 fn Batch.add_row(edit self, row: Row, line: Int) {
+  // A row is refused exactly when it contradicts an earlier one.
+  claim fails
+    == (((old @offers).get(row.name) is some(offer) and offer.frequency != row.period.frequency)
+      or ((old self).offered(row.name, row.released, row.period) is some(entry)
+        and entry != row.entry))
+
+  claim every name: Name {
+    every released: Date {
+      every period: Period {
+        @offered(name, released, period)
+          == if succeeds and row.is_about(name, released, period) {
+            row.entry
+          } else {
+            (old self).offered(name, released, period)
+          }
+      }
+    }
+  }
+
   edit offer = @offers.get_or_insert(row.name, Offer { frequency: row.period.frequency })
   if row.period.frequency != offer.frequency {
     fail BadRow {
@@ -56,6 +103,21 @@ fn Batch.add_row(edit self, row: Row, line: Int) {
 }
 
 fn read_row(reader: csv.Reader) -> Row {
+  claim if succeeds {
+    result.name == cell(reader, "series")
+      and result.released == Date.read(cell(reader, "released"))
+      and result.period == Period.read(cell(reader, "period"))
+  }
+
+  // A figure's digits are its cell, byte for byte, and only the one word withdraws it.
+  claim if succeeds {
+    match result.entry {
+      :published(Figure { digits, base }) =>
+        digits == cell(reader, "value") and base == period.read_year(cell(reader, "base"))
+      :withdrawn => cell(reader, "value") == "withdrawn"
+    }
+  }
+
   released = Date.read(cell(reader, "released"))
     else fail bad_cell(reader, "released", "a date such as 2024-04-25")
   name = Name.of(cell(reader, "series"))
@@ -89,4 +151,20 @@ fn cell(reader: csv.Reader, column: Str) -> Str {
 
 fn bad_cell(reader: csv.Reader, column: Str, wanted: Str) -> BadRow {
   BadRow { line: reader.line, reason: "{column} must be {wanted}, not \"{cell(reader, column)}\"" }
+}
+
+// The rest of this file is only for the proofs.
+
+// What the batch has for a period of a series, in the release of that day.
+pub spec fn Batch.offered(self, name: Name, released: Date, period: Period) -> Entry? {
+  offer = try @offers.get(name)
+  if offer.frequency == period.frequency {
+    entry_in(offer.editions, released, period.index)
+  } else {
+    none
+  }
+}
+
+spec fn Row.is_about(self, name: Name, released: Date, period: Period) -> Bool {
+  @name == name and @released == released and @period == period
 }

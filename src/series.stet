@@ -391,7 +391,7 @@ spec fn revised_by(release: Release, period: Index) -> Entry? {
   if release.says(period) is some(:revised(entry)) { entry } else { none }
 }
 
-spec fn entry_in(editions: Map<Date, Edition>, day: Date, period: Index) -> Entry? {
+pub spec fn entry_in(editions: Map<Date, Edition>, day: Date, period: Index) -> Entry? {
   if editions.get(day) is some(edition) { edition.get(period) } else { none }
 }
 
