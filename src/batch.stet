@@ -157,12 +157,11 @@ fn bad_cell(reader: csv.Reader, column: Str, wanted: Str) -> BadRow {
 
 // What the batch has for a period of a series, in the release of that day.
 pub spec fn Batch.offered(self, name: Name, released: Date, period: Period) -> Entry? {
-  offer = try @offers.get(name)
-  if offer.frequency == period.frequency {
-    entry_in(offer.editions, released, period.index)
-  } else {
-    none
-  }
+  (try @offers.get(name)).says(released, period)
+}
+
+pub spec fn Offer.says(self, released: Date, period: Period) -> Entry? {
+  if period.frequency == @frequency { entry_in(@editions, released, period.index) } else { none }
 }
 
 spec fn Row.is_about(self, name: Name, released: Date, period: Period) -> Bool {

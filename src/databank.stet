@@ -254,9 +254,12 @@ fn without_header(file: [u8]) -> ([u8], [u8]) {
 
 // The rest of this file is only for the proofs.
 
-spec fn Databank.holds(self, name: Name, stored: Series) -> Bool {
+pub spec fn Databank.holds(self, name: Name, stored: Series) -> Bool {
   @chains.get(name) is some(chain) and bytes.spells(chain, stored)
 }
+
+// The bytes of a series, or none if there's no series of that name.
+pub spec fn Databank.saved(self, name: Name) -> List<u8>? { @chains.get(name) }
 
 // Whether the listings name each chain once with its size, and `joined` has them in that order.
 spec fn lays_out(listings: [Listing], joined: [u8], chains: Map<Name, List<u8>>) -> Bool {

@@ -1,8 +1,9 @@
 // Adds a batch of releases to a databank.
+import time { Date }
 import ./batch { Batch, Offer }
 import ./databank { Databank, Name, TooLate, Unreadable }
 import ./period { Period }
-import ./series { BrokenChain, Conflict, Series }
+import ./series { BrokenChain, Conflict, Series, agrees }
 
 pub data Refused { name: Name, reason: Text }
 
@@ -12,8 +13,36 @@ pub Refused is Shown {
 
 // Returns warnings. If it fails, some series may have been added, so don't save the databank.
 pub fn add_batch(edit bank: Databank, releases: Batch) -> List<Text> {
+  // Each series in the batch gets its own rows and no others, and keeps all that it had.
+  claim if succeeds {
+    every name, offer in releases.offers { has_taken(bank, old bank, name, offer) }
+  }
+
+  // Every other series is left alone, byte for byte, and none is added or removed.
+  claim every name: Name {
+    releases.offers.has(name) or bank.saved(name) == (old bank).saved(name)
+  }
+
+  // A databank for a day stays for that day, and takes no row that was released after it.
+  claim bank.as_of == old bank.as_of
+  claim if succeeds and bank.as_of is some(day) {
+    every _, offer in releases.offers { is_released_by(offer, day) }
+  }
+
   var warnings = List<Text>()
   for name, offer in releases.offers {
+    invariant every other: Name {
+      if releases.offers.get(other) is some(done) and not _rest.has(other) {
+        has_taken(bank, old bank, other, done)
+      } else {
+        bank.saved(other) == (old bank).saved(other)
+      }
+    }
+
+    invariant every other, done in releases.offers {
+      if bank.as_of is some(day) and not _rest.has(other) { is_released_by(done, day) }
+    }
+
     var stored = bank.get(name) else Series.new(offer.frequency)
     add_offer(edit stored, name, offer)
     warnings.append(stray_withdrawals(stored, name, offer))
@@ -29,6 +58,8 @@ pub fn add_batch(edit bank: Databank, releases: Batch) -> List<Text> {
 }
 
 fn add_offer(edit stored: Series, name: Name, offer: Offer) {
+  claim if succeeds { is_merged(stored, old stored, offer) }
+
   if stored.frequency != offer.frequency {
     fail Refused { name, reason: "it's {stored.frequency}, but the import is {offer.frequency}" }
   }
@@ -63,4 +94,35 @@ fn stray_withdrawals(stored: Series, name: Name, offer: Offer) -> List<Text> {
   }
 
   warnings
+}
+
+// The rest of this file is only for the proofs.
+
+// Whether `now` holds the series that `was` held under that name, if any, with the offer added.
+spec fn has_taken(now: Databank, was: Databank, name: Name, offer: Offer) -> Bool {
+  every earlier: Series {
+    if was.holds(name, earlier)
+        or (was.saved(name) is none and earlier == Series.new(offer.frequency)) {
+      any later: Series { now.holds(name, later) and is_merged(later, earlier, offer) }
+    }
+  }
+}
+
+// Whether `later` says all that the other two say, just as they say it, and nothing else.
+spec fn is_merged(later: Series, earlier: Series, offer: Offer) -> Bool {
+  every released: Date {
+    every period: Period {
+      agrees(
+        later.says(released, period),
+        earlier.says(released, period),
+        offer.says(released, period),
+      )
+    }
+  }
+}
+
+spec fn is_released_by(offer: Offer, day: Date) -> Bool {
+  every released: Date {
+    every period: Period { released <= day or offer.says(released, period) is none }
+  }
 }

@@ -358,6 +358,15 @@ fn pack(released: Date, edition: Edition, known: Map<Index, Entry>) -> Release {
 
 // The rest of this file is only for the proofs.
 
+// What the series' release of that day published for a period. That's none at the other frequency.
+pub spec fn Series.says(self, day: Date, period: Period) -> Entry? {
+  claim if result is not none {
+    any release in @chain { release.date == day }
+  }
+
+  if period.frequency == @frequency { stated(@chain, day, period.index) } else { none }
+}
+
 // What the release of that day published for a period, whether as a revision or as a repeat.
 spec fn stated(chain: [Release], day: Date, period: Index) -> Entry? {
   claim if result is not none {
@@ -396,7 +405,7 @@ pub spec fn entry_in(editions: Map<Date, Edition>, day: Date, period: Index) -> 
 }
 
 // Whether `merged` is whichever of the other two there is, and both if there are both.
-spec fn agrees(merged: Entry?, stored: Entry?, offered: Entry?) -> Bool {
+pub spec fn agrees(merged: Entry?, stored: Entry?, offered: Entry?) -> Bool {
   merged == (offered else stored) and merged == (stored else offered)
 }
 
