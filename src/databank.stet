@@ -170,6 +170,18 @@ pub fn decode(file: [u8]) -> Databank {
   Databank { as_of: directory.as_of, chains: split_chains(directory.listings, chains) }
 }
 
+// Only a missing file starts a new databank, so a damaged one is never written over.
+pub fn decode_or_new(file: [u8]?) -> Databank {
+  claim if succeeds {
+    match file {
+      some(contents) => identical(result, decode(contents))
+      none => result.as_of is none and result.chains.is_empty()
+    }
+  }
+
+  if file is some(contents) { decode(contents) } else { Databank.new() }
+}
+
 // A databank that has been written reads back the same.
 pub proof fn reads_back(bank: Databank) { claim decode(bank.encode()) == bank }
 

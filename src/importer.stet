@@ -13,21 +13,7 @@ pub Refused is Shown {
 
 // Returns warnings. If it fails, some series may have been added, so don't save the databank.
 pub fn add_batch(edit bank: Databank, releases: Batch) -> List<Text> {
-  // Each series in the batch gets its own rows and no others, and keeps all that it had.
-  claim if succeeds {
-    every name, offer in releases.offers { has_taken(bank, old bank, name, offer) }
-  }
-
-  // Every other series is left alone, byte for byte, and none is added or removed.
-  claim every name: Name {
-    releases.offers.has(name) or bank.saved(name) == (old bank).saved(name)
-  }
-
-  // A databank for a day stays for that day, and takes no row that was released after it.
-  claim bank.as_of == old bank.as_of
-  claim if succeeds and bank.as_of is some(day) {
-    every _, offer in releases.offers { is_released_by(offer, day) }
-  }
+  claim if succeeds { is_import(bank, old bank, releases) }
 
   var warnings = List<Text>()
   for name, offer in releases.offers {
@@ -97,6 +83,21 @@ fn stray_withdrawals(stored: Series, name: Name, offer: Offer) -> List<Text> {
 }
 
 // The rest of this file is only for the proofs.
+
+// Whether `now` is `was` with the batch added:
+// - Each series in the batch has its own rows and no others, and keeps all that it had.
+// - Every other series is left alone, byte for byte, and none is added or removed.
+// - A databank for a day stays for that day, and has taken no row that was released after it.
+pub spec fn is_import(now: Databank, was: Databank, releases: Batch) -> Bool {
+  (every name, offer in releases.offers { has_taken(now, was, name, offer) })
+    and (every name: Name {
+      releases.offers.has(name) or now.saved(name) == was.saved(name)
+    })
+    and now.as_of == was.as_of
+    and if was.as_of is some(day) {
+      every _, offer in releases.offers { is_released_by(offer, day) }
+    }
+}
 
 // Whether `now` holds the series that `was` held under that name, if any, with the offer added.
 spec fn has_taken(now: Databank, was: Databank, name: Name, offer: Offer) -> Bool {

@@ -95,6 +95,12 @@ fn run(command: Command) {
 }
 
 fn import_files(path: Path, files: [cli.File]) {
+  // The databank is updated in one go, and only once every file has been read into the batch.
+  claim io.update.calls.size <= 1
+  claim before io.update(_, _, _, _) {
+    Batch.add_file never failed and Batch.add_file.calls.size == files.size
+  }
+
   var releases = Batch.new()
   for file in files {
     text = io.read_text(file.path())
@@ -103,7 +109,16 @@ fn import_files(path: Path, files: [cli.File]) {
 
   var warnings = List<Text>()
   io.update(path, contents => {
-    var bank = if contents is some(saved) { databank.decode(saved) } else { Databank.new() }
+    // What's saved is the databank that was in the file, with the batch added. If the file can't be
+    // read as one, nothing is saved.
+    claim if succeeds {
+      any saved: Databank {
+        result == saved.encode()
+          and importer.is_import(saved, databank.decode_or_new(contents), releases)
+      }
+    }
+
+    var bank = databank.decode_or_new(contents)
     warnings = importer.add_batch(edit bank, releases)
     bank.encode()
   })
