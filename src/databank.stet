@@ -53,7 +53,11 @@ pub type Databank {
 
 pub fn Databank.new() -> Databank { Databank {} }
 
-pub fn Databank.names(self) -> List<Name> { @chains.keys().sorted() }
+pub fn Databank.names(self) -> List<Name> {
+  claim every name: Name { result.has(name) == @chains.has(name) }
+
+  @chains.keys().sorted()
+}
 
 pub fn Databank.get(self, name: Name) -> Series? {
   claim if not @chains.has(name) { succeeds and result is none }

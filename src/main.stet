@@ -8,6 +8,7 @@ import ./batch { Batch }
 import ./databank { Databank, Name, Unreadable }
 import ./figure
 import ./importer
+import ./known { Known }
 import ./period { Period }
 import ./reports
 import ./sheet { Sheet }
@@ -48,6 +49,9 @@ data Stop { message: Text }
 // A file is only ever written whole: by an import, or as an extract under a name that was free.
 claim never uses files except [files.read, io.update, io.save_new]
 
+// No report gets a series but through a Known, which leaves out what was released after its day.
+claim never uses Databank.get except [Known.get, Databank.extract, importer.add_batch]
+
 // Nothing is subtracted but by the one function that has to be given figures on the same base.
 claim never uses Amount.minus except [figure.subtract]
 
@@ -81,15 +85,21 @@ fn bank_of(command: Command) -> read cli.File {
 }
 
 fn run(command: Command) {
+  // A report's Known is of the day on the command line.
+  claim before Known.of(_, day) {
+    command is :list(_, view) | :show(_, _, view) | :history(_, _, _, view) | :revisions(_, _, view)
+      and day == view.as_of
+  }
+
   match command {
     :add(file, files) => import_files(file.path(), files)
     :list(file, view) => print_report(file.path(), view, reports.directory)
     :show(file, names, view) =>
-      print_report(file.path(), view, (bank, day) => reports.figures(bank, names, day))
+      print_report(file.path(), view, known => reports.figures(known, names))
     :history(file, name, described, view) =>
-      print_report(file.path(), view, (bank, day) => reports.history(bank, name, described, day))
+      print_report(file.path(), view, known => reports.history(known, name, described))
     :revisions(file, names, view) =>
-      print_report(file.path(), view, (bank, day) => reports.typical_revisions(bank, names, day))
+      print_report(file.path(), view, known => reports.typical_revisions(known, names))
     :extract(file, options) => write_extract(file.path(), options.as_of, options.out.path())
   }
 }
@@ -142,9 +152,7 @@ fn write_extract(path: Path, day: Date, out: Path) {
   Console.print("extracted {extracted.names().size} series as of {day}")
 }
 
-fn print_report<E>(path: Path, view: View, make: fn(Databank, Date?) -> Sheet fails E) {
-  bank = databank.decode(io.read(path))
-  if view.as_of is some(day) { bank.check_knows(day) }
-  report = make(bank, view.as_of)
+fn print_report<E>(path: Path, view: View, make: fn(Known) -> Sheet fails E) {
+  report = make(Known.of(databank.decode(io.read(path)), view.as_of))
   io.with_stdout(add => add(if view.csv { report.csv() } else { report.aligned() }))
 }

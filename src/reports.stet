@@ -1,7 +1,8 @@
 // What each command that reads a databank prints.
 import time { Date }
-import ./databank { Databank, Name }
+import ./databank { Name }
 import ./figure { Base, Entry }
+import ./known { Known }
 import ./period { Index, Period }
 import ./revisions
 import ./series { Series }
@@ -9,7 +10,7 @@ import ./sheet { Sheet }
 
 pub data NotFound { message: Text }
 
-pub fn directory(bank: Databank, day: Date?) -> Sheet {
+pub fn directory(known: Known) -> Sheet {
   var report = Sheet([
     ("series", :left),
     ("frequency", :left),
@@ -19,8 +20,7 @@ pub fn directory(bank: Databank, day: Date?) -> Sheet {
     ("first_release", :left),
     ("last_release", :left),
   ])
-  for name in bank.names() {
-    stored = bank.get_as_of(name, day) else continue
+  known.for_each((name, stored) => {
     periods = stored.periods().map(index => period_text(stored, index))
     dates = stored.chain.map(release => "{release.date}")
     report.add([
@@ -32,15 +32,15 @@ pub fn directory(bank: Databank, day: Date?) -> Sheet {
       dates.first() else "",
       dates.last() else "",
     ])
-  }
+  })
 
-  if bank.as_of is some(as_of) { report.footer = "This databank is as of {as_of}.\n" }
+  if known.extracted_as_of() is some(as_of) { report.footer = "This databank is as of {as_of}.\n" }
   report
 }
 
 // The figure that stood for each period, in the columns that an import has. With no names, it's of
 // every series.
-pub fn figures(bank: Databank, names: [Name], day: Date?) -> Sheet {
+pub fn figures(known: Known, names: [Name]) -> Sheet {
   var report = Sheet([
     ("released", :left),
     ("series", :left),
@@ -48,7 +48,7 @@ pub fn figures(bank: Databank, names: [Name], day: Date?) -> Sheet {
     ("value", :right),
     ("base", :left),
   ])
-  for_each_series(bank, names, day, (name, stored) => {
+  for_each_series(known, names, (name, stored) => {
     for index in stored.periods() {
       event = stored.standing(index) else panic("a release revised that period")
       (value, base) = entry_cells(event.entry)
@@ -60,15 +60,15 @@ pub fn figures(bank: Databank, names: [Name], day: Date?) -> Sheet {
 }
 
 // Each change to one figure, oldest first.
-pub fn history(bank: Databank, name: Name, described: Period, day: Date?) -> Sheet {
-  stored = find(bank, name, day)
+pub fn history(known: Known, name: Name, described: Period) -> Sheet {
+  stored = find(known, name)
   if described.frequency != stored.frequency {
     fail NotFound { message: "{name} is {stored.frequency}, so it has no period {described}" }
   }
 
   events = stored.history(described.index)
   if events.is_empty() {
-    fail NotFound { message: "{name} has no figure for {described}{as_of_text(day)}" }
+    fail NotFound { message: "{name} has no figure for {described}{as_of_text(known.day)}" }
   }
 
   var report = Sheet([
@@ -104,7 +104,7 @@ fn event_name(previous: Entry?, entry: Entry) -> Str {
 }
 
 // With no names, it's of every series.
-pub fn typical_revisions(bank: Databank, names: [Name], day: Date?) -> Sheet {
+pub fn typical_revisions(known: Known, names: [Name]) -> Sheet {
   var report = Sheet([
     ("series", :left),
     ("base", :left),
@@ -116,7 +116,7 @@ pub fn typical_revisions(bank: Databank, names: [Name], day: Date?) -> Sheet {
     ("largest", :right),
     ("largest_in", :left),
   ])
-  for_each_series(bank, names, day, (name, stored) => {
+  for_each_series(known, names, (name, stored) => {
     for summary in revisions.summarize(stored) {
       report.add([
         name,
@@ -136,17 +136,16 @@ pub fn typical_revisions(bank: Databank, names: [Name], day: Date?) -> Sheet {
 }
 
 // Visits the series that are named, or else all that had been released by that day.
-fn for_each_series(bank: Databank, names: [Name], day: Date?, visit: fn(Name, Series)) {
+fn for_each_series(known: Known, names: [Name], visit: fn(Name, Series)) {
   if names.is_empty() {
-    for name in bank.names() { visit(name, bank.get_as_of(name, day) else continue) }
+    known.for_each(visit)
   } else {
-    for name in names { visit(name, find(bank, name, day)) }
+    for name in names { visit(name, find(known, name)) }
   }
 }
 
-fn find(bank: Databank, name: Name, day: Date?) -> Series {
-  bank.get_as_of(name, day)
-    else fail NotFound { message: "there's no series {name}{as_of_text(day)}" }
+fn find(known: Known, name: Name) -> Series {
+  known.get(name) else fail NotFound { message: "there's no series {name}{as_of_text(known.day)}" }
 }
 
 fn as_of_text(day: Date?) -> Text { day.map(date => " as of {date}") else "" }
