@@ -13,6 +13,9 @@ pub type Measure =
 
 pub data Revision { period: Index, base: Base, amount: Amount }
 
+// All of a series' revisions, in order of period.
+data Revisions { steps: List<Revision>, totals: List<Revision> }
+
 // The revisions on one base. Those on another are in other units, so they're never averaged in.
 pub data Summary {
   measure: Measure,
@@ -28,21 +31,72 @@ pub data Summary {
 const extra_places = 2
 
 pub fn summarize(stored: Series) -> List<Summary> {
-  var steps = List<Revision>(), totals = List<Revision>()
-  for index in stored.periods() {
-    entries = stored.history(index).map(event => event.entry)
-    steps.append(steps_of(index, entries))
-    if total_of(index, entries) is some(total) { totals.push(total) }
+  // A row is of all the revisions of its measure that are on its base, and of no others.
+  claim every summary in result {
+    own = on_base(revisions_of(stored).by(summary.measure), summary.base)
+    not own.is_empty() and summary == summary_of(summary.measure, summary.base, own)
   }
 
+  // No revision is left without a row.
+  claim every measure: Measure {
+    every revision in revisions_of(stored).by(measure) {
+      any summary in result { summary.measure == measure and summary.base == revision.base }
+    }
+  }
+
+  Revisions { steps, totals } = revisions_of(stored)
   var summaries = summaries_by_base(:step, steps) + summaries_by_base(:total, totals)
   summaries.sort_by(summary => summary.base else -1)
   summaries
 }
 
+fn revisions_of(stored: Series) -> Revisions {
+  // They're just the steps and the totals in each period's history.
+  claim every revision: Revision {
+    result.steps.has(revision) == is_step(revision, entries_of(stored, revision.period))
+  }
+
+  claim every revision: Revision {
+    result.totals.has(revision) == is_total(revision, entries_of(stored, revision.period))
+  }
+
+  var steps = List<Revision>(), totals = List<Revision>()
+  periods = stored.periods()
+  for at, index in periods {
+    invariant every revision: Revision {
+      steps.has(revision)
+        == (periods[..at].has(revision.period)
+          and is_step(revision, entries_of(stored, revision.period)))
+    }
+
+    invariant every revision: Revision {
+      totals.has(revision)
+        == (periods[..at].has(revision.period)
+          and is_total(revision, entries_of(stored, revision.period)))
+    }
+
+    entries = stored.history(index).map(event => event.entry)
+    steps.append(steps_of(index, entries))
+    if total_of(index, entries) is some(total) { totals.push(total) }
+  }
+
+  Revisions { steps, totals }
+}
+
 fn steps_of(index: Index, entries: [Entry]) -> List<Revision> {
+  claim every step: Revision {
+    result.has(step) == (step.period == index and is_step(step, entries))
+  }
+
   var steps = List<Revision>()
   for i in 1..entries.size {
+    invariant every step: Revision {
+      steps.has(step)
+        == (step.period == index
+          and not step.amount.units.is_zero()
+          and any j in 1..i { is_between(step, entries[j - 1], entries[j]) })
+    }
+
     step = between(index, entries[i - 1], entries[i]) else continue
     if not step.amount.units.is_zero() { steps.push(step) }
   }
@@ -53,6 +107,9 @@ fn steps_of(index: Index, entries: [Entry]) -> List<Revision> {
 // A period that has ever been withdrawn has no total, since its first figure no longer counts.
 fn total_of(index: Index, entries: [Entry]) -> Revision? {
   claim if entries.has(:withdrawn) { result is none }
+  claim every total: Revision {
+    (result == total) == (total.period == index and is_total(total, entries))
+  }
 
   if entries.has(:withdrawn) { return none }
   first = try entries.first()
@@ -68,12 +125,29 @@ fn between(index: Index, earlier: Entry, later: Entry) -> Revision? {
     [earlier, later].all(entry => entry is :published(compared) and compared.base == found.base)
   }
 
+  claim every found: Revision {
+    (result == found) == (found.period == index and is_between(found, earlier, later))
+  }
+
   amount = try figure.revision(earlier, later)
   :published(revised) = later else panic("only figures have a revision")
   Revision { period: index, base: revised.base, amount }
 }
 
 fn summaries_by_base(measure: Measure, revisions: [Revision]) -> List<Summary> {
+  // Each summary is of all the revisions on its base, and of no others.
+  claim every summary in result {
+    own = on_base(revisions, summary.base)
+    summary.measure == measure
+      and not own.is_empty()
+      and summary == summary_of(measure, summary.base, own)
+  }
+
+  // Each base that has a revision has a summary.
+  claim every revision in revisions {
+    any summary in result { summary.base == revision.base }
+  }
+
   revisions
     .group_by(revision => revision.base)
     .map((base, group) => summary_of(measure, base, group))
@@ -81,6 +155,10 @@ fn summaries_by_base(measure: Measure, revisions: [Revision]) -> List<Summary> {
 
 fn summary_of(measure: Measure, base: Base, revisions: [Revision]) -> Summary {
   require not revisions.is_empty()
+  proved require every revision in revisions { revision.base == base }
+
+  claim result.measure == measure and result.base == base and result.count == revisions.size
+  claim revisions.has(result.largest)
 
   places = extra_places
     + (revisions.map(revision => revision.amount.places).max() else panic("there's a revision"))
@@ -105,4 +183,46 @@ fn mean(numbers: [Integer]) -> Integer {
   var sum = Integer.from_int(0)
   for number in numbers { sum = sum.add(number) }
   sum.div_rounded(Integer.from_int(numbers.size), :half_even) else panic("there's a number")
+}
+
+// The rest of this file is only for the proofs.
+
+spec fn Revisions.by(self, measure: Measure) -> [Revision] {
+  match measure {
+    :step => @steps
+    :total => @totals
+  }
+}
+
+spec fn on_base(revisions: [Revision], base: Base) -> [Revision] {
+  revisions.filter(revision => revision.base == base)
+}
+
+spec fn entries_of(stored: Series, index: Index) -> [Entry] {
+  stored.events(index).map(event => event.entry)
+}
+
+// Whether it's a change of value from one entry to the very next.
+spec fn is_step(revision: Revision, entries: [Entry]) -> Bool {
+  not revision.amount.units.is_zero()
+    and any i in 1..entries.size { is_between(revision, entries[i - 1], entries[i]) }
+}
+
+// Whether it's from the first entry to the last one on that base, and none is a withdrawal.
+spec fn is_total(revision: Revision, entries: [Entry]) -> Bool {
+  not entries.has(:withdrawn) and any last in 0..entries.size {
+    is_between(revision, entries[0], entries[last])
+      and every i in last + 1..entries.size { not is_on(entries[i], revision.base) }
+  }
+}
+
+// Whether it's the later figure less the earlier one, and both are on its base.
+spec fn is_between(revision: Revision, earlier: Entry, later: Entry) -> Bool {
+  is_on(earlier, revision.base)
+    and is_on(later, revision.base)
+    and figure.revision(earlier, later) == revision.amount
+}
+
+spec fn is_on(entry: Entry, base: Base) -> Bool {
+  entry is :published(found) and found.base == base
 }

@@ -33,13 +33,15 @@ pub fn Series.new(frequency: Frequency) -> Series { Series { frequency } }
 // The periods that any release lists, in order.
 pub fn Series.periods(self) -> List<Index> {
   claim every period: Index { result.has(period) == (latest(@chain, period) is not none) }
+  claim every period: Index { result.has(period) == not @events(period).is_empty() }
+  claim every i in 1..result.size { result[i - 1] < result[i] }
 
   known_after(@chain).keys().sorted()
 }
 
 // Each change to a period, oldest first.
 pub fn Series.history(self, period: Index) -> List<Event> {
-  claim result == events_of(@chain, period)
+  claim result == @events(period)
 
   // Each event was published just so on its day, and they're in order of day.
   claim every event in result { stated(@chain, event.released, period) == event.entry }
@@ -383,7 +385,12 @@ spec fn latest(chain: [Release], period: Index) -> Entry? {
   revised_by(last, period) else latest(chain[..chain.size - 1], period)
 }
 
+// What `history` returns.
+pub spec fn Series.events(self, period: Index) -> [Event] { events_of(@chain, period) }
+
 spec fn events_of(chain: [Release], period: Index) -> [Event] {
+  claim result.is_empty() == (latest(chain, period) is none)
+
   last = chain.last() else return []
   earlier = events_of(chain[..chain.size - 1], period)
   entry = revised_by(last, period) else return earlier
