@@ -15,6 +15,8 @@ pub Amount is Shown {
 
 // The difference has as many places as the more precise of the two.
 pub fn Amount.minus(self, other: Amount) -> Amount {
+  claim result.is_difference(self, other)
+
   places = max(@places, other.places)
   Amount { units: @units_at(places).sub(other.units_at(places)), places }
 }
@@ -23,6 +25,21 @@ pub fn Amount.minus(self, other: Amount) -> Amount {
 pub fn Amount.units_at(self, places: Size) -> Integer {
   require places >= @places
 
+  claim result.value() == @value_at(places)
+
   if places == @places { return @units }
   @units.mul(Integer.from_int(10).pow(places - @places))
+}
+
+// The rest of this file is only for the proofs.
+
+// Whether it's exactly `later` less `earlier`, to the places of the more precise of the two.
+pub spec fn Amount.is_difference(self, later: Amount, earlier: Amount) -> Bool {
+  @places == max(later.places, earlier.places)
+    and @units.value() == later.value_at(@places) - earlier.value_at(@places)
+}
+
+// What `units_at` returns.
+pub spec fn Amount.value_at(self, places: Size) -> Int {
+  @units.value() * big.power(10, places - @places)
 }

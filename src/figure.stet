@@ -28,6 +28,9 @@ pub Entry is Shown {
 pub fn revision(earlier: Entry, later: Entry) -> Amount? {
   claim (result is not none)
     == (earlier is :published(from) and later is :published(to) and from.base == to.base)
+  claim if result is some(amount) and earlier is :published(from) and later is :published(to) {
+    amount.is_difference(amount_of(to.digits), amount_of(from.digits))
+  }
 
   (:published(before), :published(after)) = (earlier, later) else return none
   if before.base != after.base { return none }

@@ -29,6 +29,36 @@ test "a revision is exact" {
   expect "{try revision(published(earlier), published(later))}" == expected
 }
 
+table Sign | mark: Str | factor: Int {
+  unsigned | ""        | 1
+  plus     | "+"       | 1
+  minus    | "-"       | -1
+}
+
+type Width = Int where 0 <= it <= 6
+
+// One way to write a number, which is padded with zeros to at least `width` digits.
+data Spelling { sign: Sign, units: u16, places: Width, width: Width }
+
+fn Spelling.digits(self) -> Digits {
+  padded = Int(@units).zero_pad(max(@width, @places))
+  point = padded.size - @places
+  "{@sign.mark}{padded[..point]}{if @places == 0 { "" } else { "." }}{padded[point..]}"
+}
+
+fn Spelling.millionths(self) -> Int { @sign.factor * Int(@units) * 10.pow(6 - @places) }
+
+test "a revision prints the true difference, however its figures were written" (
+  earlier: Spelling,
+  later: Spelling,
+) {
+  gap = later.millionths() - earlier.millionths()
+  in_full =
+    "{if gap < 0 { "-" } else { "" }}{gap.abs() / 1_000_000}.{(gap.abs() % 1_000_000).zero_pad(6)}"
+  expected = in_full[..in_full.size - 6 + max(earlier.places, later.places)].trim_suffix(".")
+  expect "{try revision(published(earlier.digits()), published(later.digits()))}" == expected
+}
+
 test "a figure of thousands of digits can be revised" {
   nines = "9".repeat(6000)
   expect "{try revision(published("0"), published(nines))}" == nines

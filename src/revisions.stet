@@ -158,28 +158,60 @@ fn summary_of(measure: Measure, base: Base, revisions: [Revision]) -> Summary {
   proved require every revision in revisions { revision.base == base }
 
   claim result.measure == measure and result.base == base and result.count == revisions.size
-  claim revisions.has(result.largest)
+
+  // The averages have two more places than the most precise revision.
+  claim every revision in revisions { revision.amount.places + 2 <= result.mean.places }
+  claim any revision in revisions { revision.amount.places + 2 == result.mean.places }
+  claim result.mean_absolute.places == result.mean.places
+    and result.median_absolute.places == result.mean.places
+
+  claim is_mean(
+    result.mean.units.value(),
+    revisions.map(revision => revision.amount.value_at(result.mean.places)),
+  )
+  claim is_mean(result.mean_absolute.units.value(), sizes_at(revisions, result.mean.places))
+
+  claim is_median(result.median_absolute.units.value(), sizes_at(revisions, result.mean.places))
+
+  claim any at in 0..revisions.size {
+    revisions[at] == result.largest
+      and is_first_largest(at, sizes_at(revisions, result.mean.places))
+  }
 
   places = extra_places
     + (revisions.map(revision => revision.amount.places).max() else panic("there's a revision"))
   signed = revisions.map(revision => revision.amount.units_at(places))
   sizes = signed.map(units => units.abs())
-
-  // The sort is stable, so the earliest of the largest comes first.
-  order = sizes.sorted_indexes((a, b) => a.compare(b) > 0)
-  middle = [sizes[order[(order.size - 1) / 2]], sizes[order[order.size / 2]]]
+  prove sizes.map(number => number.value()) == sizes_at(revisions, places)
+  (median, largest_at) = median_and_largest(sizes)
   Summary {
     measure,
     base,
     count: revisions.size,
     mean: Amount { units: mean(signed), places },
     mean_absolute: Amount { units: mean(sizes), places },
-    median_absolute: Amount { units: mean(middle), places },
-    largest: revisions[order[0]],
+    median_absolute: Amount { units: median, places },
+    largest: revisions[largest_at],
   }
 }
 
+// Returns the median, and the position of the earliest of the largest.
+fn median_and_largest(numbers: [Integer]) -> (Integer, Int) {
+  require not numbers.is_empty()
+
+  claim is_median(result.0.value(), numbers.map(number => number.value()))
+  claim is_first_largest(result.1, numbers.map(number => number.value()))
+
+  // The sort is stable, so the earliest of the largest comes first.
+  order = numbers.sorted_indexes((a, b) => a.compare(b) > 0)
+  prove is_descending_order(order, numbers.map(number => number.value()))
+  middle = [numbers[order[(order.size - 1) / 2]], numbers[order[order.size / 2]]]
+  (mean(middle), order[0])
+}
+
 fn mean(numbers: [Integer]) -> Integer {
+  claim is_mean(result.value(), numbers.map(number => number.value()))
+
   var sum = Integer.from_int(0)
   for number in numbers { sum = sum.add(number) }
   sum.div_rounded(Integer.from_int(numbers.size), :half_even) else panic("there's a number")
@@ -192,6 +224,37 @@ spec fn Revisions.by(self, measure: Measure) -> [Revision] {
     :step => @steps
     :total => @totals
   }
+}
+
+spec fn sizes_at(revisions: [Revision], places: Size) -> [Int] {
+  revisions.map(revision => revision.amount.value_at(places).abs())
+}
+
+// Whether it's the whole number nearest to their mean, and the even one if two are as near.
+spec fn is_mean(rounded: Int, numbers: [Int]) -> Bool {
+  twice_off = 2 * (rounded * numbers.size - numbers.sum()).abs()
+  twice_off < numbers.size or (twice_off == numbers.size and rounded % 2 == 0)
+}
+
+// Whether it's the mean of the middle one or two, when they're put in order of size.
+spec fn is_median(rounded: Int, numbers: [Int]) -> Bool {
+  not numbers.is_empty() and any order: List<Int> {
+    is_descending_order(order, numbers)
+      and is_mean(rounded, [numbers[order[(order.size - 1) / 2]], numbers[order[order.size / 2]]])
+  }
+}
+
+// Whether it has the position of each number once, from the largest number to the smallest.
+spec fn is_descending_order(order: [Int], numbers: [Int]) -> Bool {
+  order.size == numbers.size
+    and (every at in order { 0 <= at < numbers.size })
+    and (every at in 0..numbers.size { order.has(at) })
+    and every i in 1..order.size { numbers[order[i - 1]] >= numbers[order[i]] }
+}
+
+spec fn is_first_largest(at: Int, numbers: [Int]) -> Bool {
+  0 <= at < numbers.size
+    and every i, number in numbers { number < numbers[at] or (number == numbers[at] and i >= at) }
 }
 
 spec fn on_base(revisions: [Revision], base: Base) -> [Revision] {
