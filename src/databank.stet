@@ -60,7 +60,8 @@ pub fn Databank.names(self) -> List<Name> {
 }
 
 pub fn Databank.get(self, name: Name) -> Series? {
-  claim if not @chains.has(name) { succeeds and result is none }
+  // A series that can't be read is never taken for a missing one, which an import would replace.
+  claim (succeeds and result is none) == not @chains.has(name)
   claim every stored: Series {
     if @holds(name, stored) {
       if @as_of is some(day) and stored.chain.any(release => release.date > day) {
@@ -169,6 +170,15 @@ pub fn Databank.encode(self) -> List<u8> {
 }
 
 pub fn decode(file: [u8]) -> Databank {
+  // No byte goes unchecked: each is in the signature, the version, the checksum or what that
+  // covers.
+  claim if succeeds {
+    file.size >= 20
+      and file.starts_with("VINTAGE")
+      and file[7] == 1
+      and file.load_le32(8) == crc.crc32(0, file[12..])
+  }
+
   (directory_bytes, chains) = without_header(file)
   directory = bytes.try_decode<Directory>(directory_bytes) else fail Unreadable.damaged
   Databank { as_of: directory.as_of, chains: split_chains(directory.listings, chains) }

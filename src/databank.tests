@@ -57,6 +57,16 @@ test "a directory that doesn't match the chains is refused, even with a right ch
   expect decode(file) fails :damaged
 }
 
+test "a series that can't be read is refused, and isn't taken for a missing one" {
+  var bank = sample_bank()
+  chain = bytes.encode(sample_series())
+  for size in 0..chain.size {
+    bank.chains["CPI"] = copy chain[..size]
+    expect bank.get("CPI") fails :damaged
+    expect bank.extract(day(2)) fails Unreadable(:damaged)
+  }
+}
+
 test "a databank for a day neither takes nor gives a later release" {
   var bank = Databank { as_of: day(2) }
   expect bank.put("CPI", sample_series()) fails TooLate { .. }

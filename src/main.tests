@@ -249,6 +249,33 @@ test "a file that's missing, damaged or no databank is refused and left alone" w
   })
 }
 
+test "every command refuses a damaged databank, and prints and writes nothing" with scenarios {
+  with_bank(() => {
+    whole = read_file_bytes("bank") else panic("it was imported")
+    for (contents, reason) in [
+      // This is in GDP, so a command that asks only for CPI has to notice it too.
+      (whole.replace("3.45", "3.46"), "the databank is damaged"),
+      (copy whole[..whole.size - 1], "the databank is damaged"),
+      (whole + whole, "the databank is damaged"),
+      (List.filled(whole.size, u8(0)), "it isn't a databank"),
+      (List<u8>(), "it isn't a databank"),
+    ] {
+      write_file("bank", contents)
+      for command in [
+        "import bank jobs.csv",
+        "list bank",
+        "show bank CPI",
+        "history bank CPI 2024-03",
+        "revisions bank CPI",
+        "extract bank --as-of 2020-01-01 -o a",
+      ] {
+        expect run_command(command) == refused("bank: {reason}")
+        expect read_file_bytes("bank") == contents and read_file_bytes("a") is none
+      }
+    }
+  })
+}
+
 // A round trip would still pass if the reader and the writer both changed.
 test "a file of the format's first version is still read" with scenarios {
   hex = """
@@ -276,6 +303,10 @@ test "whatever fails, an import happens completely or not at all" with scenarios
   with_bank(() => check_all_or_nothing("import bank july.csv jobs.csv", reads: ["list bank"]))
 }
 
+test "whatever fails, a first import leaves a whole databank or none" with scenarios {
+  with_bank(() => check_all_or_nothing("import new july.csv jobs.csv", reads: ["show new"]))
+}
+
 test "whatever fails, an extract is whole or isn't there" with scenarios {
   with_bank(() => check_all_or_nothing("extract bank --as-of 2024-05-01 -o a", reads: ["list a"]))
 }
@@ -292,6 +323,21 @@ test "two commands at once act as if one ran after the other" (
   second: Concurrent,
 ) with scenarios {
   with_bank(() => check_concurrent(first.arguments, second.arguments))
+}
+
+test "two commands that compete for a new file or a figure act as if one came first"
+    with scenarios {
+  (first, second) = each(
+    ("import new july.csv", "import new jobs.csv"),
+    ("import bank jobs.csv", "import bank rival.csv"),
+    ("extract bank --as-of 2024-02-28 -o a", "extract bank --as-of 2024-12-31 -o a"),
+    ("extract bank --as-of 2024-02-28 -o a", "import a july.csv"),
+    ("import a july.csv", "extract bank --as-of 2024-02-28 -o a"),
+  )
+  with_bank(() => {
+    write_file("rival.csv", "{header}2024-07-05,JOBS,2024-06,207,\n")
+    check_concurrent(first, second)
+  })
 }
 
 test "a reader that goes away ends the tool with 141" with scenarios {
