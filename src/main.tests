@@ -1,7 +1,7 @@
 // These tests run the real main on a simulated machine.
 import codec
 import server/scenarios { CommandResult, check_all_or_nothing, check_concurrent }
-import server/scenarios { read_file_bytes, run_command, start_command, write_file }
+import server/scenarios { read_file, read_file_bytes, run_command, start_command, write_file }
 
 const header = "released,series,period,value,base\n"
 
@@ -73,6 +73,37 @@ test "show prints what stood at the end of a day" with scenarios {
       2024-04-25  GDP     2024-Q1       -0.0
 
       """
+  })
+}
+
+test "a figure keeps its digits through an import, an extract and each report" with scenarios {
+  digits = each("+007.10", "-0.000", "+.3", "00", "9007199254740993", "-1.{"0".repeat(400)}10")
+  with_bank(() => {
+    rows = "{header}2024-07-05,\"Jobs, \"\"net\"\"\",2024-06,{digits},0015\n"
+    write_file("odd.csv", "{rows}2024-07-05,X,2024-06,{digits},\n")
+    _ = output_of("import odd odd.csv")
+    _ = output_of("extract odd --as-of 2024-07-05 -o a")
+    expect output_of("show a --csv") == read_file("odd.csv")
+    expect output_of("show a X").lines()[1].words().last() == digits
+    expect output_of("history a X 2024-06 --csv").lines()[1] == "2024-07-05,{digits},,,first"
+  })
+}
+
+test "a release is known from its own day, across months and years and at the calendar's ends"
+    with scenarios {
+  days = [
+    "0001-01-01", "1969-12-31", "1970-01-01", "2024-02-29", "2024-03-01", "9999-12-30",
+    "9999-12-31",
+  ]
+  rows = List.filled_by(days.size, i => "{days[i]},X,2024-06,{i},\n")
+  with_bank(() => {
+    write_file("far.csv", header + rows.reversed().join(""))
+    _ = output_of("import far far.csv")
+    for i, day in days {
+      expect output_of("show far --as-of {day} --csv") == header + rows[i]
+      _ = output_of("extract far --as-of {day} -o {day}")
+      expect output_of("show {day} --csv") == header + rows[i]
+    }
   })
 }
 

@@ -49,14 +49,23 @@ pub fn figures(known: Known, names: [Name]) -> Sheet {
     ("base", :left),
   ])
   for_each_series(known, names, (name, stored) => {
-    for index in stored.periods() {
-      event = stored.standing(index) else panic("a release revised that period")
-      (value, base) = entry_cells(event.entry)
-      report.add(["{event.released}", name, period_text(stored, index), value, base])
-    }
+    for index in stored.periods() { report.add(standing_row(name, stored, index)) }
   })
 
   report
+}
+
+fn standing_row(name: Name, stored: Series, index: Index) -> List<Text> {
+  // The value is the digits that stand, byte for byte. A withdrawn period has no digits or base.
+  claim result.size == 5 and match stored.standing(index)?.entry {
+    some(:published(standing)) => result[3] == standing.digits
+    some(:withdrawn) => result[3] == "withdrawn" and result[4] == ""
+    none => false
+  }
+
+  event = stored.standing(index) else panic("a release revised that period")
+  (value, base) = entry_cells(event.entry)
+  ["{event.released}", name, period_text(stored, index), value, base]
 }
 
 // Each change to one figure, oldest first.
