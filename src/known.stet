@@ -52,14 +52,7 @@ pub fn Known.for_each(self, visit: fn(Name, Series)) {
     }
   }
 
-  names = @bank.names()
-  for at, name in names {
-    invariant every done in names[..at] {
-      if @get(done) returns some(_) { call_visit(name: done) called }
-    }
-
-    call_visit(name, @get(name) else continue, visit)
-  }
+  for name in @bank.names() { call_visit(name, @get(name) else continue, visit) }
 }
 
 // A claim can't name the calls of a parameter, so they go through here.

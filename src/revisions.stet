@@ -90,13 +90,6 @@ fn steps_of(index: Index, entries: [Entry]) -> List<Revision> {
 
   var steps = List<Revision>()
   for i in 1..entries.size {
-    invariant every step: Revision {
-      steps.has(step)
-        == (step.period == index
-          and not step.amount.units.is_zero()
-          and any j in 1..i { is_between(step, entries[j - 1], entries[j]) })
-    }
-
     step = between(index, entries[i - 1], entries[i]) else continue
     if not step.amount.units.is_zero() { steps.push(step) }
   }
