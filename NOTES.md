@@ -39,3 +39,4 @@
   `largest` keeps its sign, and is the earliest period's if there's a tie.
 - An extract remembers its day. It refuses to import a later release, or to answer for a later day.
 - `extract` never replaces a file.
+- `import` starts a databank only where there's no file. An empty file is refused.

@@ -55,21 +55,40 @@ of src/databank.stet.
   that hasn't been revised on that base counts as 0, and one that was ever withdrawn is left out.
 
 ## What's proved
-- `extract` writes nothing that was released after its day, not even a series' name, and leaves out
-  nothing that was released by then.
-- Adding releases to a series, in any order, stores each figure's digits and base and each
-  withdrawal just as given, and alters none that was stored. The databank's file reads back as it
-  was written.
-- What stands for a period is what the newest release that lists it said, so a figure from before a
-  withdrawal never stands.
-- Two figures are only ever subtracted if they're on the same base.
+These hold of every command that succeeds. That a valid command does succeed is only tested.
+- **Importing.** Each row that's read from a file is stored in its own series, for its own day and
+  period, with its digits and base or its withdrawal just as written, whatever the order of the
+  imports. Nothing else is added, no stored figure is altered, and every other series is left alone,
+  byte for byte. An extract takes no row that was released after its day. The databank is saved
+  once, after every file has been read, and reads back as it was written.
+  Splitting the CSV into cells, reading a date, a period or a year, and passing the rows of the
+  files that were named on to the save are only tested.
+- **Extracting.** `extract` writes nothing that was released after its day, not even a series' name,
+  and leaves out nothing that was released by then.
+- **`--as-of`.** A report is given no release from after that day, and no name of a later series.
+  Each series that it's given has all that was released by then.
+- **What stands** for a period is what the newest release that lists it said, so a figure from
+  before a withdrawal never stands. A row of `show` is made with just those digits, or the word
+  `withdrawn`. Choosing the rows, and filling in their other cells, is only tested.
+- **A figure's history** has only what releases said, in order of day, and leaves out no change.
+  Turning it into the rows of `history`, and leaving out mere repeats, is only tested.
+- **Revisions.** Two figures are only ever subtracted if they're on the same base, and the
+  subtraction is exact. A row of `revisions` covers all the steps or totals on its own base, as
+  they're defined above, and no others. Its count, averages and largest are right for those, with
+  the averages rounded to the nearest. That each revision is counted just once and in order of
+  period, and turning digits into a number and back, are only tested.
+
+## What's checked at run time
+Damage to a databank is checked for on every read, by a CRC-32 and by the rules of its structure.
+That catches accidents, and not forgery. It's proved that reading a databank never skips the
+checksum, and that a series that can't be read is never taken for a missing one.
 
 ## What's only tested
-Reading the command line and the CSV, which imports are accepted, passing each row to its series,
-picking the series and periods to print, printing them, a figure's history, and the arithmetic of
-revisions and their averages. Generated imports are run through every command but `list`, and
-compared with a plain list of rows. Simulations check that an import or an extract happens
-completely or not at all, despite kills, power cuts and other runs.
-
-Damage to a databank is checked for on every read, by a CRC-32 and by the rules of its structure.
-That catches accidents, and not forgery.
+Besides what's named above: reading the command line, opening the right file, which imports are
+refused, warnings, and laying out and printing each report.
+- Generated imports, into a databank and into an extract, are run through every command. They have
+  monthly and quarterly series, with a base and without. The whole of each report's CSV, or its
+  refusal, is compared with a plain list of rows.
+- Simulations check that an import or an extract happens completely or not at all, despite kills,
+  power cuts and other runs.
+- Every command is tried on damaged files, and the built program on a large archive.
