@@ -247,6 +247,16 @@ test "a withdrawal of nothing gets a warning, and hides a figure that's imported
   })
 }
 
+test "a release isn't filed under a name that only looks like its series'" with scenarios {
+  with_bank(() => {
+    before = read_file_bytes("bank")
+    write_file("pasted.csv", "{header}2024-08-01,GDP\u{200b},2023-Q4,{each("3.1", "withdrawn")},\n")
+    expect run_command("import bank pasted.csv")
+      == refused(`GDP\u{200b}: it looks just like GDP, but is spelled with other characters`)
+    expect read_file_bytes("bank") == before
+  })
+}
+
 test "a refused import stores none of its files" with scenarios {
   (row, message) = each(
     (
