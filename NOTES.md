@@ -24,6 +24,8 @@
 - A base is one four-digit year. For a base such as 1982-84, choose one year and keep to it.
 - A series is monthly or quarterly for good, and either all of its figures have a base or none has.
 - Names are case-sensitive, and can't have space around them or control characters in them.
+- An import is refused if one of its names differs from another, in it or in the databank, only by
+  invisible characters, by the kind or number of spaces, or by how an accent is encoded.
 - A value may have a sign and any number of digits, with a point for its decimal mark. Exponents,
   thousands separators and empty values are refused. Columns beyond the five are ignored.
 - Importing a row again changes nothing, and more periods can be added to a stored release. No

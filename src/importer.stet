@@ -2,10 +2,11 @@
 import time { Date }
 import ./batch { Batch, Offer }
 import ./databank { Databank, Name, TooLate, Unreadable }
+import ./lookalikes { look_alike, spelled_out }
 import ./period { Period }
 import ./series { BrokenChain, Conflict, Series, agrees }
 
-pub data Refused { name: Name, reason: Text }
+pub data Refused { name: Text, reason: Text }
 
 pub Refused is Shown {
   fn text(self) -> Text { "{@name}: {@reason}" }
@@ -15,6 +16,10 @@ pub Refused is Shown {
 pub fn add_batch(edit bank: Databank, releases: Batch) -> List<Text> {
   claim if succeeds { is_import(bank, old bank, releases) }
 
+  // No row goes to a series that only looks like another, in the databank or in the batch.
+  claim if succeeds { has_no_lookalike(old bank, releases) }
+
+  check_names(bank, releases)
   var warnings = List<Text>()
   for name, offer in releases.offers {
     invariant every other: Name {
@@ -41,6 +46,20 @@ pub fn add_batch(edit bank: Databank, releases: Batch) -> List<Text> {
   }
 
   warnings
+}
+
+// Under a name that only looks like its series', a revision or a withdrawal would leave the old
+// figure standing.
+fn check_names(bank: Databank, releases: Batch) {
+  claim succeeds == has_no_lookalike(bank, releases)
+
+  offered = releases.offers.keys()
+  if lookalikes.find(offered, bank.names() + offered) is some(found) {
+    fail Refused {
+      name: spelled_out(found.name),
+      reason: "it looks just like {spelled_out(found.other)}, but is spelled with other characters",
+    }
+  }
 }
 
 fn add_offer(edit stored: Series, name: Name, offer: Offer) {
@@ -125,5 +144,13 @@ spec fn is_merged(later: Series, earlier: Series, offer: Offer) -> Bool {
 spec fn is_released_by(offer: Offer, day: Date) -> Bool {
   every released: Date {
     every period: Period { released <= day or offer.says(released, period) is none }
+  }
+}
+
+spec fn has_no_lookalike(bank: Databank, releases: Batch) -> Bool {
+  every name, _ in releases.offers {
+    every other: Name {
+      if releases.offers.has(other) or bank.saved(other) is not none { not look_alike(name, other) }
+    }
   }
 }

@@ -395,6 +395,24 @@ test "a file of the format's first version is still read" with scenarios {
   })
 }
 
+test "a file that has two names that look alike is still read, but neither takes more rows"
+    with scenarios {
+  hex = """
+    56494e5441474501289ad03e170000000000000082530e50e5e0a202df30fcfa414118214441e280
+    8b182182b23362c3c05a2ba1022b0809f719c14da1027c53c090c2ac3ce061413119e55e82b23362
+    c3c05a2ba1022b0809f719e04da1027c53c090c2ac3ce061413219e55e
+    """
+  with_bank(() => {
+    write_file("old", codec.from_hex(hex.replace("\n", "")) else panic("that's hex"))
+    expect output_of("show old --csv")
+      == "{header}2024-07-01,A,2024-06,1,\n2024-08-01,A\u{200b},2024-06,2,\n"
+    _ = output_of("import old jobs.csv")
+    write_file("more.csv", "{header}2024-09-01,A,2024-06,3,\n")
+    expect run_command("import old more.csv")
+      == refused(`A: it looks just like A\u{200b}, but is spelled with other characters`)
+  })
+}
+
 test "whatever fails, an import happens completely or not at all" with scenarios {
   with_bank(() => check_all_or_nothing("import bank july.csv jobs.csv", reads: ["list bank"]))
 }
