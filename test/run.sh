@@ -18,6 +18,8 @@ expect_text() {
   grep -qF -- "$2" "$1" || { echo "expected '$2' in $1, but got: $(cat "$1")"; exit 1; }
 }
 
+to_full_disk() { "$@" > /dev/full; }
+
 cat > releases.csv <<END
 released,series,period,value,base
 2024-01-25,GDP,2023-Q4,3.30,
@@ -33,3 +35,14 @@ expect_text err 'no such file or folder'
 expect_exit 2 "$PROGRAM" import bank
 expect_exit 0 "$PROGRAM" --help
 expect_text out usage
+
+# A command that has saved its file says so, even if it can't print its summary.
+expect_exit 1 to_full_disk "$PROGRAM" import second releases.csv
+expect_text err "imported 2 rows of 1 series, but couldn't print that"
+cmp bank second
+expect_exit 1 to_full_disk "$PROGRAM" extract bank --as-of 2024-02-01 -o february
+expect_text err "extracted 1 series as of 2024-02-01, but couldn't print that"
+expect_exit 0 "$PROGRAM" list february
+
+expect_exit 1 to_full_disk "$PROGRAM" list bank
+expect_text err 'standard output: the disk is full'
