@@ -55,6 +55,9 @@ claim never uses Databank.get except [Known.get, Databank.extract, importer.add_
 // Nothing is subtracted but by the one function that has to be given figures on the same base.
 claim never uses Amount.minus except [figure.subtract]
 
+// Lost output is a failure like any other. Console.print would end the program as a crash does.
+claim never uses Console except [cli.read, cli.report, io.with_stdout]
+
 fn main() -> u8 {
   command = cli.read<Command>("vintage") catch e { return cli.report(e) }
   run(command) catch e {
