@@ -42,3 +42,5 @@
 - An extract remembers its day. It refuses to import a later release, or to answer for a later day.
 - `extract` never replaces a file.
 - `import` starts a databank only where there's no file. An empty file is refused.
+- If `import` or `extract` has saved its file but can't print its summary, it gives that on standard
+  error, and exits with 1. A closed pipe ends any command quietly, with 141.

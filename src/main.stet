@@ -137,7 +137,7 @@ fn import_files(path: Path, files: [cli.File]) {
   })
 
   for warning in warnings { io.print_error("vintage: warning: {warning}") }
-  Console.print(
+  print_summary(
     "imported {releases.rows.with_noun("row", "rows")} of {releases.offers.size} series"
   )
 }
@@ -152,7 +152,14 @@ fn write_extract(path: Path, day: Date, out: Path) {
 
   extracted = databank.decode(io.read(path)).extract(day)
   io.save_new(out, extracted.encode())
-  Console.print("extracted {extracted.names().size} series as of {day}")
+  print_summary("extracted {extracted.names().size} series as of {day}")
+}
+
+// The file has been saved by now, so a failure to print has to say what was done.
+fn print_summary(summary: Str) {
+  io.with_stdout(add => add("{summary}\n")) catch e {
+    fail Stop { message: "{summary}, but couldn't print that: {e.unquoted()}" }
+  }
 }
 
 fn print_report<E>(path: Path, view: View, make: fn(Known) -> Sheet fails E) {
