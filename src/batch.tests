@@ -37,6 +37,7 @@ test "a spreadsheet's file is read, with its columns in any order and others amo
 test "a missing column is named" {
   expect refusal("released,series,period,value,Base\n") == "line 1: there's no column called base"
   expect refusal("") == "line 1: there's no column called released"
+  expect refusal("\n\nreleased,series,period,value\n") == "line 3: there's no column called base"
 }
 
 test "a bad cell is named, with its line" {
