@@ -56,7 +56,7 @@ pub fn Batch.add_file(edit self, text: Str) {
 
   var reader = csv.named_reader(text, ',')
   if columns.first_where(column => not reader.names.has(column)) is some(missing) {
-    fail BadRow { line: 1, reason: "there's no column called {missing}" }
+    fail BadRow { line: reader.line, reason: "there's no column called {missing}" }
   }
 
   while reader.next() { @add_row(read_row(reader), reader.line) }
