@@ -118,6 +118,11 @@ fn read_row(reader: csv.Reader) -> Row {
     }
   }
 
+  // A base that can't be read is never taken for no base, which would put two of them on one.
+  claim if succeeds and result.entry is :published(Figure { base: none, .. }) {
+    cell(reader, "base").is_empty()
+  }
+
   released = Date.read(cell(reader, "released"))
     else fail bad_cell(reader, "released", "a date such as 2024-04-25")
   name = Name.of(cell(reader, "series"))

@@ -48,6 +48,7 @@ test "a bad cell is named, with its line" {
     ("2024-04-25,GDP,2024-Q1,,", "value must be a decimal number"),
     ("2024-04-25,GDP,2024-Q1,1e3,", "value must be a decimal number"),
     ("2024-04-25,GDP,2024-Q1,1.0,15", "base must be a year"),
+    ("2024-04-25,GDP,2024-Q1,1.0,1982-84", "base must be a year"),
   )
   expect refusal("{header}2024-04-25,GDP,2023-Q4,1.0,\n{row}\n").starts_with("line 3: {start}")
 }
