@@ -94,6 +94,9 @@ fn run(command: Command) {
       and day == view.as_of
   }
 
+  // So is an extract.
+  claim before write_extract(_, day, _) { command is :extract(_, options) and day == options.as_of }
+
   match command {
     :add(file, files) => import_files(file.path(), files)
     :list(file, view) => print_report(file.path(), view, reports.directory)
@@ -113,6 +116,9 @@ fn import_files(path: Path, files: [cli.File]) {
   claim before io.update(_, _, _, _) {
     Batch.add_file never failed and Batch.add_file.calls.size == files.size
   }
+
+  // An import that wasn't saved never succeeds.
+  claim if succeeds { io.update returned _ }
 
   var releases = Batch.new()
   for file in files {
@@ -144,6 +150,8 @@ fn import_files(path: Path, files: [cli.File]) {
 
 // It never replaces a file, since that may be the only copy of the later releases.
 fn write_extract(path: Path, day: Date, out: Path) {
+  claim never uses files except [files.read, io.save_new]
+  claim if succeeds { io.save_new returned _ }
   claim before io.save_new(_, saved, _) {
     any Databank.extract(_, asked) returned extracted {
       asked == day and saved == extracted.encode()
