@@ -62,6 +62,12 @@ pub fn Databank.names(self) -> List<Name> {
 pub fn Databank.get(self, name: Name) -> Series? {
   // A series that can't be read is never taken for a missing one, which an import would replace.
   claim (succeeds and result is none) == not @chains.has(name)
+
+  // Nor for an empty one, or any other: what's given out is just what its bytes say.
+  claim if succeeds and @chains.get(name) is some(saved) {
+    result == bytes.try_decode<Series>(saved)
+  }
+
   claim every stored: Series {
     if @holds(name, stored) {
       if @as_of is some(day) and stored.chain.any(release => release.date > day) {
