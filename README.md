@@ -59,10 +59,11 @@ These hold of every command that succeeds. That a valid command does succeed is 
 - **Importing.** Each row that's read from a file is stored in its own series, for its own day and
   period, with its digits and base or its withdrawal just as written, whatever the order of the
   imports. Nothing else is added, no stored figure is altered, and every other series is left alone,
-  byte for byte. An extract takes no row that was released after its day. The databank is saved
-  once, after every file has been read, and reads back as it was written.
-  Splitting the CSV into cells, reading a date, a period or a year, and passing the rows of the
-  files that were named on to the save are only tested.
+  byte for byte. No row is stored under a name that looks just like another series'. An extract
+  takes no row that was released after its day. The databank is saved once, after every file has
+  been read, and reads back as it was written.
+  Splitting the CSV into cells, reading a date, a period or a year, which names look alike, and
+  passing the rows of the files that were named on to the save are only tested.
 - **Extracting.** `extract` writes nothing that was released after its day, not even a series' name,
   and leaves out nothing that was released by then.
 - **`--as-of`.** A report is given no release from after that day, and no name of a later series.
@@ -72,20 +73,21 @@ These hold of every command that succeeds. That a valid command does succeed is 
   `withdrawn`. Choosing the rows, and filling in their other cells, is only tested.
 - **A figure's history** has only what releases said, in order of day, and leaves out no change.
   Turning it into the rows of `history`, and leaving out mere repeats, is only tested.
-- **Revisions.** Two figures are only ever subtracted if they're on the same base, and the
+- **Revisions.** The one function that subtracts figures is only given two on the same base, and the
   subtraction is exact. A row of `revisions` covers all the steps or totals on its own base, as
   they're defined above, and no others. Its count, averages and largest are right for those, with
   the averages rounded to the nearest. That each revision is counted just once and in order of
   period, and turning digits into a number and back, are only tested.
 
 ## What's checked at run time
-Damage to a databank is checked for on every read, by a CRC-32 and by the rules of its structure.
-That catches accidents, and not forgery. It's proved that reading a databank never skips the
-checksum, and that a series that can't be read is never taken for a missing one.
+Damage to a databank is checked for on every read, by a CRC-32 of the whole file, and by the layout
+of its directory and of each series that's used. That catches accidents, and not forgery. It's
+proved that reading a databank never skips the checksum, and that looking up a series that can't be
+read fails, so it isn't taken for a missing or an empty one.
 
 ## What's only tested
 Besides what's named above: reading the command line, opening the right file, which imports are
-refused, warnings, and laying out and printing each report.
+refused, warnings, exit codes, and laying out and printing each report.
 - Generated imports, into a databank and into an extract, are run through every command. They have
   monthly and quarterly series, with a base and without. The whole of each report's CSV, or its
   refusal, is compared with a plain list of rows.
