@@ -1,26 +1,7 @@
 # Notes
 
 ## Open questions about the spec
-- **Does a release that leaves a period out withdraw it?** Decided: no. The older figure stands
-  until a release lists the period as `withdrawn`.
-- **What happens to the periods that a rebasing doesn't restate?** Decided: they stand, on their old
-  base, since that is what was known. Each figure is printed with its own base.
-- **Is a release known on its own day?** Decided: yes. Releases have a date and no time of day, so
-  two different figures for one period on one day are refused.
-- **Does a databank for a day keep the revisions before that day?** Decided: yes, all of them.
-- **What is a typical revision?** Decided: the mean, mean absolute and median absolute revision, by
-  the two measures in README.md. They are of the figures as published, and not of growth rates.
-- **Which periods should `total` count?** Decided: each one, on the base that it was first published
-  on. So one that's too new to have been revised counts as 0, which pulls the averages toward 0, and
-  its revisions after a rebasing are only in `step`. Or it could leave out periods that only one
-  release lists, and give a period a total on each of its bases.
-- **Can an index be published on two bases at once?** Decided: only under two names. One period on
-  two bases on one day is refused, and a withdrawal covers its period on every base, even if its row
-  names the old one. Or each base could have its own figure and its own withdrawal.
-- **Can a release be dated before its period begins?** Decided: yes, so that projections can be
-  stored. But then 2014 typed for 2024 puts a figure in earlier extracts. Or it could get a warning.
-- **Should letters and marks that look alike count as one in a name?** Decided: no. A Cyrillic А for
-  a Latin A, or a no-break hyphen for a plain one, starts another series. Or names could be only ASCII.
+None.
 
 ## Rules that must always hold
 1. A databank for a given day contains nothing released after it, not even a series' name.
@@ -30,13 +11,27 @@
 5. Figures on different bases are never subtracted to measure a revision.
 6. An import happens completely or not at all, and never alters a figure that I've already stored.
 7. A damaged databank is refused, and is never read as other figures or written over.
+8. A rate only ever comes from two figures that stood on the same day, on the same base, neither
+   withdrawn.
+9. Nothing released after a row's day affects that row of `show` or `history`.
 
 ## Other rules
+- A release that leaves a period out doesn't withdraw it. The older figure stands until a release
+  lists the period as `withdrawn`.
+- The periods that a rebasing doesn't restate stand on their old base. Each figure is printed with
+  its own base.
+- A release is known on its own day. It has no time of day, so two different figures for one period
+  on one day are refused.
+- A release may be dated before its period begins, with no warning, so that projections can be stored.
+- An index can be on two bases at once only under two names. One period on two bases on one day is
+  refused, and a withdrawal covers its period on every base, even if its row names the old one.
 - A base is one four-digit year. For a base such as 1982-84, choose one year and keep to it.
 - A series is monthly or quarterly for good, and either all of its figures have a base or none has.
 - Names are case-sensitive, and can't have space around them or control characters in them.
 - An import is refused if one of its names differs from another, in it or in the databank, only by
   invisible characters, by the kind or number of spaces, or by how an accent is encoded.
+- Letters and marks that look alike are different in a name. A Cyrillic А for a Latin A, or a
+  no-break hyphen for a plain one, starts another series.
 - A value may have a sign and any number of digits, with a point for its decimal mark. Exponents,
   thousands separators and empty values are refused. Columns beyond the five are ignored, but a file
   with two columns of one name is refused.
@@ -45,12 +40,26 @@
 - A withdrawal with no earlier figure is stored with a warning, since that figure may be imported
   later. A later release that only repeats that withdrawal gets none.
 - No date is compared with the clock, so an extract may be for a day that hasn't come yet.
-- `show` prints a withdrawn period as `withdrawn`. Its `released` is the day of the last change, and
-  neither it nor `history` shows a release that only repeated a figure.
+- `show` prints a withdrawn period as `withdrawn`. Without `--nth`, its `released` is the day of the
+  last change, and neither it nor `history` shows a release that only repeated a figure.
+- A typical revision is the mean, mean absolute and median absolute revision, by the two measures in
+  README.md. They are of the figures as published, or with `--growth` of the rates as printed.
+- `total` counts a figure's period on the base that it was first published on. One that's too new to
+  have been revised counts as 0, and its revisions after a rebasing are only in `step`.
 - 1.5 followed by 1.50 is a change in `history`, but isn't a `step` in `revisions`.
 - No revision is measured from a withdrawn figure to the one that reinstates its period.
 - Averages have two more places than the most precise revision in them, and ties round to even.
   `largest` keeps its sign, and is the earliest period's if there's a tie.
+- A rate is worked out exactly and rounded once, to two places, ties to even. Zero has no sign.
+- A period has no rate or word until both it and its earlier period have been listed, and a gap is
+  never bridged. A withdrawal lists a period, even if it had no figure.
+- In place of a rate comes the first that applies of `withdrawn`, `break` and `undefined`.
+- A rate has no base, so its revisions carry across a rebasing. None is measured to or from a word,
+  and a period that ever had a word has no `total`.
+- `--nth` counts every stored release of the series, from the one that first gave the period a
+  figure. Like `--as-of`, it shows a figure that stood then, even if it was withdrawn later.
+- A range keeps the periods that lie wholly inside it. A rate may use an earlier one outside it.
+- An extract keeps all the revisions up to its day.
 - An extract remembers its day. It refuses to import a later release, or to answer for a later day.
 - `extract` never replaces a file.
 - `import` starts a databank only where there's no file. An empty file is refused.
