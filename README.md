@@ -54,6 +54,15 @@ of src/databank.stet.
 - `total` covers each period, from its first figure to its latest one on the same base. A period
   that hasn't been revised on that base counts as 0, and one that was ever withdrawn is left out.
 
+## Ranges of periods
+`show` and `revisions` take `--from PERIOD` and `--to PERIOD`, together or alone. Each may be a month
+or a quarter, whatever the series' frequency. They keep the periods that lie wholly between the start
+of the one and the end of the other, so `--from 2023-11` leaves out 2023-Q4.
+
+A range is how to keep back history and the newest periods out of `total`. Back history had already
+been revised when it was first stored, and the newest periods haven't been revised yet, so both pull
+the averages toward 0.
+
 ## What's proved
 These hold of every command that succeeds. That a valid command does succeed is only tested.
 - **Importing.** Each row that's read from a file is stored in its own series, for its own day and

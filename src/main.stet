@@ -9,7 +9,7 @@ import ./databank { Databank, Name, Unreadable }
 import ./figure
 import ./importer
 import ./known { Known }
-import ./period { Period }
+import ./period { Period, Range }
 import ./reports
 import ./sheet { Sheet }
 
@@ -20,11 +20,11 @@ type Command =
   // print the series directory
   | list(bank: cli.File, View)
   // print the figures that stood, of the series named or else of all
-  | show(bank: cli.File, series: List<Name>, View)
+  | show(bank: cli.File, series: List<Name>, View, Periods)
   // print each change to one figure, such as that for 2024-03 or 2024-Q1
   | history(bank: cli.File, series: Name, period: Period, View)
   // measure the typical revisions, of the series named or else of all
-  | revisions(bank: cli.File, series: List<Name>, View)
+  | revisions(bank: cli.File, series: List<Name>, View, Periods)
   // write a standalone databank of what was known on a day
   | extract(bank: cli.File, Extract)
 
@@ -35,6 +35,13 @@ data View {
   csv: Bool,     // print CSV
 }
 
+data Periods {
+  from: Period?,  // leave out the periods that start before this month or quarter does
+  to: Period?,    // leave out the periods that end after this month or quarter does
+} where not Range { from, to }.is_backward(), "the range ends before it starts"
+
+fn Periods.range(self) -> Range { Range { from: @from, to: @to } }
+
 data Extract {
   as_of: Date,    // keep what was released by the end of this day
   out: cli.File,  // the new databank, which mustn't exist yet
@@ -42,6 +49,7 @@ data Extract {
 
 Command is cli.Cli { add as "import" }
 View is cli.Cli { as_of as "--as-of DATE" }
+Periods is cli.Cli { from as "--from PERIOD", to as "--to PERIOD" }
 Extract is cli.Cli { as_of as "--as-of DATE", out as "-o --out FILE" }
 
 data Stop { message: Text }
@@ -80,9 +88,9 @@ fn bank_of(command: Command) -> read cli.File {
   match command {
     :add(bank, _)
       | :list(bank, _)
-      | :show(bank, _, _)
+      | :show(bank, _, _, _)
       | :history(bank, _, _, _)
-      | :revisions(bank, _, _)
+      | :revisions(bank, _, _, _)
       | :extract(bank, _) => bank
   }
 }
@@ -90,7 +98,10 @@ fn bank_of(command: Command) -> read cli.File {
 fn run(command: Command) {
   // A report's Known is of the day on the command line.
   claim before Known.of(_, day) {
-    command is :list(_, view) | :show(_, _, view) | :history(_, _, _, view) | :revisions(_, _, view)
+    command is :list(_, view)
+        | :show(_, _, view, _)
+        | :history(_, _, _, view)
+        | :revisions(_, _, view, _)
       and day == view.as_of
   }
 
@@ -100,12 +111,15 @@ fn run(command: Command) {
   match command {
     :add(file, files) => import_files(file.path(), files)
     :list(file, view) => print_report(file.path(), view, reports.directory)
-    :show(file, names, view) =>
-      print_report(file.path(), view, known => reports.figures(known, names))
+    :show(file, names, view, periods) =>
+      print_report(file.path(), view, known => reports.figures(known, names, periods.range()))
     :history(file, name, described, view) =>
       print_report(file.path(), view, known => reports.history(known, name, described))
-    :revisions(file, names, view) =>
-      print_report(file.path(), view, known => reports.typical_revisions(known, names))
+    :revisions(file, names, view, periods) => print_report(
+      file.path(),
+      view,
+      known => reports.typical_revisions(known, names, periods.range()),
+    )
     :extract(file, options) => write_extract(file.path(), options.as_of, options.out.path())
   }
 }

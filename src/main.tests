@@ -171,6 +171,85 @@ test "revisions are measured for each series and base" with scenarios {
   })
 }
 
+// GDP has a gap, a rebasing and a withdrawal. NET has a repeat, and a figure below zero.
+const forecasts = """
+  released,series,period,value,base
+  2024-01-25,GDP,2022-Q4,98.0,2015
+  2024-01-25,GDP,2023-Q3,100.0,2015
+  2024-01-25,GDP,2023-Q4,101.0,2015
+  2024-02-28,GDP,2023-Q3,100.2,2015
+  2024-03-28,GDP,2023-Q4,101.00,2015
+  2024-04-25,GDP,2023-Q3,80.0,2020
+  2024-04-25,GDP,2023-Q4,81.0,2020
+  2024-04-25,GDP,2024-Q1,81.4,2020
+  2024-05-30,GDP,2024-Q1,withdrawn,
+  2024-06-27,GDP,2024-Q1,81.2,2020
+  2024-03-10,NET,2024-01,800,
+  2024-03-10,NET,2024-02,801,
+  2024-04-10,NET,2024-03,800.99,
+  2024-05-10,NET,2024-02,801,
+  2024-05-10,NET,2024-04,-5,
+  """
+
+fn with_forecasts(scene: fn()) {
+  scenarios.run(main, autostart: false, files: [("releases.csv", forecasts)], () => {
+    expect output_of("import bank releases.csv") == "imported 15 rows of 2 series\n"
+    scene()
+  })
+}
+
+fn is_wrong_command_line(command: Str) -> Bool {
+  outcome = run_command(command)
+  outcome.exit_code == 2 and outcome.stdout == ""
+}
+
+test "a range keeps the periods that lie wholly in it, at either frequency" with scenarios {
+  (range, periods) = each(
+    ("--from 2023-11", "2024-Q1 2024-01 2024-02 2024-03 2024-04"),
+    ("--to 2024-02", "2022-Q4 2023-Q3 2023-Q4 2024-01 2024-02"),
+    ("--from 2024-Q1 --to 2024-Q1", "2024-Q1 2024-01 2024-02 2024-03"),
+    ("--from 2023-10 --to 2023-12", "2023-Q4"),
+    ("--from 2024-03 --to 2024-Q1", "2024-03"),
+    ("--from 2024-Q1 --to 2024-01", "2024-01"),
+  )
+  with_forecasts(() => {
+    rows =
+      output_of("show bank {range} --csv").lines()[1..].map(row => copy row.split(',').list()[2])
+    expect rows.join(" ") == periods
+  })
+}
+
+test "revisions are measured only in the range" with scenarios {
+  with_forecasts(() => {
+    expect output_of("revisions bank GDP --from 2023-Q1 --to 2023-11") == """
+      series  base  measure  count   mean  mean_abs  median_abs  largest  largest_in
+      GDP     2015  step         1  0.200     0.200       0.200      0.2  2023-Q3
+      GDP     2015  total        1  0.200     0.200       0.200      0.2  2023-Q3
+
+      """
+  })
+}
+
+test "a range with nothing in it leaves just the headings" with scenarios {
+  with_forecasts(() => {
+    expect output_of("show bank GDP --from 9999-12 --csv") == header
+    expect output_of("revisions bank --to 0000-01")
+      == "series  base  measure  count  mean  mean_abs  median_abs  largest  largest_in\n"
+  })
+}
+
+test "a bad period, or a range that ends before it starts, is a wrong command line" with scenarios {
+  range = each(
+    "--from 2024-Q2 --to 2024-03",
+    "--from 2024-04 --to 2024-Q1",
+    "--from 2024",
+    "--to 2024-13",
+  )
+  with_forecasts(() => {
+    expect is_wrong_command_line("{each("show", "revisions")} {each("bank", "missing")} {range}")
+  })
+}
+
 test "an extract is the same file as if nothing later had been imported" with scenarios {
   with_bank(() => {
     write_file("early.csv", releases.lines()[..5].join("\n"))

@@ -70,6 +70,8 @@ fn clash(a: Row, b: Row) -> Bool {
 
 fn contradicts_itself(rows: [Row]) -> Bool { rows.any(a => rows.any(b => clash(a, b))) }
 
+fn periods_of(rows: [Row]) -> List<Text> { Set.of(rows.map(row => row.period)).keys().sorted() }
+
 // The rows that changed one figure, oldest first.
 fn changes(rows: [Row], name: Str, period: Str) -> List<Row> {
   var found =
@@ -81,7 +83,7 @@ fn changes(rows: [Row], name: Str, period: Str) -> List<Row> {
 fn standing(rows: [Row]) -> List<Row> {
   var found = List<Row>()
   for name in ["A", "B"] {
-    for period in months + quarters { found.push(changes(rows, name, period).last() else continue) }
+    for period in periods_of(rows) { found.push(changes(rows, name, period).last() else continue) }
   }
 
   found
@@ -111,7 +113,7 @@ fn difference(earlier: Row, later: Row) -> Difference? {
 // The revisions of one measure, in order of period.
 fn measured(rows: [Row], name: Str, measure: Str) -> List<Difference> {
   var found = List<Difference>()
-  for period in months + quarters {
+  for period in periods_of(rows) {
     values = changes(rows, name, period)
     if measure == "step" {
       for i in 1..values.size {
@@ -324,5 +326,104 @@ test "an extract that's imported into agrees with a plain list of rows" (
       expect run_command("{command} {operands} --as-of {next}")
         == refused("the databank is as of {last}, so it can't tell what was known on {next}")
     }
+  })
+}
+
+// The rest of this file is about the options that choose what `show`, `history` and `revisions`
+// print. Its series are longer, with neighbors, gaps and periods that are a year apart.
+
+type Place = Int where 0 <= it <= 4
+
+const spread_months: [Str] = ["2023-01", "2023-12", "2024-01", "2024-02", "2024-04"]
+const spread_quarters: [Str] = ["2023-Q1", "2023-Q3", "2023-Q4", "2024-Q1", "2024-Q2"]
+
+// The rates from 1.6 to its neighbors are ties.
+table Level | digits: Str | hundredths: Int {
+  even      | "1.6"       | 160
+  padded    | "+1.60"     | 160
+  above     | "1.61"      | 161
+  higher    | "1.63"      | 163
+  below     | "1.59"      | 159
+  far       | "5.00"      | 500
+  zero      | "-0.0"      | 0
+  negative  | "-.75"      | -75
+  withdrawn | "withdrawn" | 0
+}
+
+data Listing { day: Day, place: Place, level: Level, is_rebased: Bool }
+
+// The rows of one series, without any that would contradict an earlier one.
+fn rows_of(name: Str, kind: Kind, listings: [Listing]) -> List<Row> {
+  var rows = List<Row>()
+  for Listing { day, place, level, is_rebased } in listings {
+    period = if kind.is_quarterly { spread_quarters[place] } else { spread_months[place] }
+    if rows.any(row => row.day == day and row.period == period) { continue }
+    has_base = kind.has_base and level != :withdrawn
+    base = if not has_base { "" } else if is_rebased { "2020" } else { "2015" }
+    rows.push(Row { day, name, period, digits: level.digits, hundredths: level.hundredths, base })
+  }
+
+  rows
+}
+
+data End { is_quarter: Bool, place: Place }
+
+fn End.text(self) -> Str {
+  if @is_quarter { spread_quarters[@place] } else { spread_months[@place] }
+}
+
+// The first and the last month of a period, as in 2024-01.
+fn months_of(period: Str) -> (Text, Text) {
+  year = period[..4]
+  match period[5..] {
+    "Q1" => ("{year}-01", "{year}-03")
+    "Q2" => ("{year}-04", "{year}-06")
+    "Q3" => ("{year}-07", "{year}-09")
+    "Q4" => ("{year}-10", "{year}-12")
+    else => (period, period)
+  }
+}
+
+data Ends { from: End?, to: End? }
+
+fn Ends.options(self) -> Text {
+  (@from.map(end => " --from {end.text()}") else "")
+    + (@to.map(end => " --to {end.text()}") else "")
+}
+
+fn Ends.first_month(self) -> Text { months_of(@from?.text() else "0000-01").0 }
+fn Ends.last_month(self) -> Text { months_of(@to?.text() else "9999-12").1 }
+
+fn Ends.keep(self, period: Str) -> Bool {
+  (first, last) = months_of(period)
+  @first_month() <= first and last <= @last_month()
+}
+
+// `source` names the file, and the day that these rows were known by.
+fn check_options(source: Str, rows: [Row], ends: Ends) {
+  ranged = "{source}{ends.options()}"
+  if ends.last_month() < ends.first_month() {
+    for command in ["show", "revisions"] { expect run_command("{command} {ranged}").exit_code == 2 }
+    return
+  }
+
+  kept = rows.filter(row => ends.keep(row.period))
+  expect run_command("show {ranged}") == printing(csv_of(standing(kept)))
+  expect run_command("revisions {ranged}") == printing(revisions_of(kept))
+}
+
+test "every option agrees with a plain list of rows" (
+  kinds: [Kind; 2],
+  busy: [Listing; 24],
+  sparse: [Listing; 7],
+  ends: Ends,
+  day: Day,
+) with scenarios {
+  set_time_limit(120s)
+  held = rows_of("A", kinds[0], busy) + rows_of("B", kinds[1], sparse)
+  scenarios.run(main.main, autostart: false, files: [("in.csv", csv_of(held))], () => {
+    expect run_command("import bank in.csv").exit_code == 0
+    check_options("bank --csv", held, Ends { from: none, to: none })
+    check_options("bank --csv --as-of {date_of(day)}", held.filter(row => row.day <= day), ends)
   })
 }

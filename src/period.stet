@@ -36,6 +36,24 @@ pub Period is Shown, FromText {
   }
 }
 
+// These count months from the start of the year 0, so that a month and a quarter can be compared.
+fn Period.first_month(self) -> Int { @index * (12 / @frequency.per_year) }
+fn Period.last_month(self) -> Int { @first_month() + 12 / @frequency.per_year - 1 }
+
+// The time from the start of one period to the end of another. Either end may be open.
+pub data Range { from: Period? = none, to: Period? = none }
+
+pub fn Range.is_backward(self) -> Bool {
+  @from is some(from) and @to is some(to) and to.last_month() < from.first_month()
+}
+
+// Whether the period lies wholly inside it.
+pub fn Range.has(self, period: Period) -> Bool {
+  if @from is some(from) and period.first_month() < from.first_month() { return false }
+  if @to is some(to) and period.last_month() > to.last_month() { return false }
+  true
+}
+
 pub type Year = Int where 0 <= it <= 9999
 
 // A year has exactly four digits, so that 15 isn't taken for 2015.

@@ -3,7 +3,7 @@ import time { Date }
 import ./databank { Name }
 import ./figure { Base, Entry }
 import ./known { Known }
-import ./period { Index, Period }
+import ./period { Index, Period, Range }
 import ./revisions
 import ./series { Series }
 import ./sheet { Sheet }
@@ -40,7 +40,7 @@ pub fn directory(known: Known) -> Sheet {
 
 // The figure that stood for each period, in the columns that an import has. With no names, it's of
 // every series.
-pub fn figures(known: Known, names: [Name]) -> Sheet {
+pub fn figures(known: Known, names: [Name], range: Range) -> Sheet {
   var report = Sheet([
     ("released", :left),
     ("series", :left),
@@ -49,7 +49,7 @@ pub fn figures(known: Known, names: [Name]) -> Sheet {
     ("base", :left),
   ])
   for_each_series(known, names, (name, stored) => {
-    for index in stored.periods() { report.add(standing_row(name, stored, index)) }
+    for index in stored.periods_in(range) { report.add(standing_row(name, stored, index)) }
   })
 
   report
@@ -113,7 +113,7 @@ fn event_name(previous: Entry?, entry: Entry) -> Str {
 }
 
 // With no names, it's of every series.
-pub fn typical_revisions(known: Known, names: [Name]) -> Sheet {
+pub fn typical_revisions(known: Known, names: [Name], range: Range) -> Sheet {
   var report = Sheet([
     ("series", :left),
     ("base", :left),
@@ -126,7 +126,7 @@ pub fn typical_revisions(known: Known, names: [Name]) -> Sheet {
     ("largest_in", :left),
   ])
   for_each_series(known, names, (name, stored) => {
-    for summary in revisions.summarize(stored) {
+    for summary in revisions.summarize(stored, range) {
       report.add([
         name,
         base_text(summary.base),

@@ -2,7 +2,7 @@
 import big { Integer }
 import ./amount { Amount }
 import ./figure { Base, Entry }
-import ./period { Index }
+import ./period { Index, Period, Range }
 import ./series { Series }
 
 pub type Measure =
@@ -30,38 +30,42 @@ pub data Summary {
 // Averages have this many more places than the most precise revision in them.
 const extra_places = 2
 
-pub fn summarize(stored: Series) -> List<Summary> {
+pub fn summarize(stored: Series, range: Range) -> List<Summary> {
   // A row is of all the revisions of its measure that are on its base, and of no others.
   claim every summary in result {
-    own = on_base(revisions_of(stored).by(summary.measure), summary.base)
+    own = on_base(revisions_of(stored, range).by(summary.measure), summary.base)
     not own.is_empty() and summary == summary_of(summary.measure, summary.base, own)
   }
 
   // No revision is left without a row.
   claim every measure: Measure {
-    every revision in revisions_of(stored).by(measure) {
+    every revision in revisions_of(stored, range).by(measure) {
       any summary in result { summary.measure == measure and summary.base == revision.base }
     }
   }
 
-  Revisions { steps, totals } = revisions_of(stored)
+  Revisions { steps, totals } = revisions_of(stored, range)
   var summaries = summaries_by_base(:step, steps) + summaries_by_base(:total, totals)
   summaries.sort_by(summary => summary.base else -1)
   summaries
 }
 
-fn revisions_of(stored: Series) -> Revisions {
-  // They're just the steps and the totals in each period's history.
+fn revisions_of(stored: Series, range: Range) -> Revisions {
+  // They're just the steps and the totals in the history of each period in the range.
   claim every revision: Revision {
-    result.steps.has(revision) == is_step(revision, entries_of(stored, revision.period))
+    result.steps.has(revision)
+      == (range.has(Period { frequency: stored.frequency, index: revision.period })
+        and is_step(revision, entries_of(stored, revision.period)))
   }
 
   claim every revision: Revision {
-    result.totals.has(revision) == is_total(revision, entries_of(stored, revision.period))
+    result.totals.has(revision)
+      == (range.has(Period { frequency: stored.frequency, index: revision.period })
+        and is_total(revision, entries_of(stored, revision.period)))
   }
 
   var steps = List<Revision>(), totals = List<Revision>()
-  periods = stored.periods()
+  periods = stored.periods_in(range)
   for at, index in periods {
     invariant every revision: Revision {
       steps.has(revision)

@@ -2,7 +2,7 @@
 import bytes { Bytes }
 import time { Date }
 import ./figure { Entry }
-import ./period { Frequency, Index, Period }
+import ./period { Frequency, Index, Period, Range }
 import ./release { Change, Release }
 
 // All that one release lists, whether or not it's a revision.
@@ -37,6 +37,11 @@ pub fn Series.periods(self) -> List<Index> {
   claim every i in 1..result.size { result[i - 1] < result[i] }
 
   known_after(@chain).keys().sorted()
+}
+
+// Those of them that lie wholly in the range.
+pub fn Series.periods_in(self, range: Range) -> List<Index> {
+  @periods().filter(index => range.has(Period { frequency: @frequency, index }))
 }
 
 // Each change to a period, oldest first.
