@@ -54,6 +54,24 @@ of src/databank.stet.
 - `total` covers each period, from its first figure to its latest one on the same base. A period
   that hasn't been revised on that base counts as 0, and one that was ever withdrawn is left out.
 
+## Growth rates
+With `--growth KIND`, a report is of rates in place of figures. A period's rate on a day is
+100 × (ratio − 1), worked out exactly and rounded once to two places, with ties to even. The ratio is
+of figures as they both stood that day.
+
+| KIND | Ratio |
+|-|-|
+| period | The figure over that of the month or quarter just before |
+| year | The figure over that of the same month or quarter a year before |
+| annualized | `period`'s ratio to the power 12, or 4 for quarters |
+
+There's no row until both periods have been listed. The first of these words that applies replaces
+the rate: `withdrawn` if either period is, `break` if their bases differ, and `undefined` if either
+figure is zero or negative.
+- `history` has a row for each day that the printed rate or word first appears or changes, even if
+  only the earlier period was revised. A revision is the printed rate less the row before's. Rates
+  have no base, so revisions carry across a rebasing. With no rows, it's refused.
+
 ## Ranges of periods
 `show` and `revisions` take `--from PERIOD` and `--to PERIOD`, together or alone. Each may be a month
 or a quarter, whatever the series' frequency. They keep the periods that lie wholly between the start

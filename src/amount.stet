@@ -21,6 +21,15 @@ pub fn Amount.minus(self, other: Amount) -> Amount {
   Amount { units: @units_at(places).sub(other.units_at(places)), places }
 }
 
+// 100 × ((self / `earlier`)^`power` − 1). It's worked out exactly, and rounded once to two places.
+pub fn Amount.percent_over(self, earlier: Amount, power: Size) -> Amount {
+  places = max(@places, earlier.places)
+  before = earlier.units_at(places).pow(power)
+  change = @units_at(places).pow(power).sub(before)
+  hundredths = change.mul_int(10_000).div_rounded(before, :half_even) else panic("it isn't zero")
+  Amount { units: hundredths, places: 2 }
+}
+
 // The same number, as a count of 10^-`places`.
 pub fn Amount.units_at(self, places: Size) -> Integer {
   require places >= @places

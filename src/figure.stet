@@ -37,11 +37,21 @@ pub fn revision(earlier: Entry, later: Entry) -> Amount? {
   subtract(after, before)
 }
 
-// This is the only place where a figure becomes a number.
+// This is the only place where figures are subtracted.
 fn subtract(later: Figure, earlier: Figure) -> Amount {
   proved require later.base == earlier.base
 
   amount_of(later.digits).minus(amount_of(earlier.digits))
+}
+
+pub fn Figure.is_positive(self) -> Bool { amount_of(@digits).units.sign() > 0 }
+
+// The growth from one figure to another, with their ratio raised to a power. This is the only place
+// where figures are divided.
+pub fn percent_change(earlier: Figure, later: Figure, power: Size) -> Amount {
+  proved require earlier.base == later.base and earlier.is_positive() and later.is_positive()
+
+  amount_of(later.digits).percent_over(amount_of(earlier.digits), power)
 }
 
 fn amount_of(digits: Digits) -> Amount {

@@ -7,6 +7,7 @@ import ./amount { Amount }
 import ./batch { Batch }
 import ./databank { Databank, Name, Unreadable }
 import ./figure
+import ./growth { Kind }
 import ./importer
 import ./known { Known }
 import ./period { Period, Range }
@@ -22,7 +23,7 @@ type Command =
   // print the figures that stood, of the series named or else of all
   | show(bank: cli.File, series: List<Name>, View, Periods)
   // print each change to one figure, such as that for 2024-03 or 2024-Q1
-  | history(bank: cli.File, series: Name, period: Period, View)
+  | history(bank: cli.File, series: Name, period: Period, View, Rates)
   // measure the typical revisions, of the series named or else of all
   | revisions(bank: cli.File, series: List<Name>, View, Periods)
   // write a standalone databank of what was known on a day
@@ -33,6 +34,10 @@ type Files = List<cli.File> where it.size > 0
 data View {
   as_of: Date?,  // use only what was released by the end of this day
   csv: Bool,     // print CSV
+}
+
+data Rates {
+  growth: Kind?,  // use growth rates, in percent
 }
 
 data Periods {
@@ -49,6 +54,7 @@ data Extract {
 
 Command is cli.Cli { add as "import" }
 View is cli.Cli { as_of as "--as-of DATE" }
+Rates is cli.Cli { growth as "--growth KIND" }
 Periods is cli.Cli { from as "--from PERIOD", to as "--to PERIOD" }
 Extract is cli.Cli { as_of as "--as-of DATE", out as "-o --out FILE" }
 
@@ -62,6 +68,9 @@ claim never uses Databank.get except [Known.get, Databank.extract, importer.add_
 
 // Nothing is subtracted but by the one function that has to be given figures on the same base.
 claim never uses Amount.minus except [figure.subtract]
+
+// Nor is anything divided but by the one function that has to be given such figures, above zero.
+claim never uses Amount.percent_over except [figure.percent_change]
 
 // Lost output is a failure like any other. Console.print would end the program as a crash does.
 claim never uses Console except [cli.read, cli.report, io.with_stdout]
@@ -89,7 +98,7 @@ fn bank_of(command: Command) -> read cli.File {
     :add(bank, _)
       | :list(bank, _)
       | :show(bank, _, _, _)
-      | :history(bank, _, _, _)
+      | :history(bank, _, _, _, _)
       | :revisions(bank, _, _, _)
       | :extract(bank, _) => bank
   }
@@ -100,7 +109,7 @@ fn run(command: Command) {
   claim before Known.of(_, day) {
     command is :list(_, view)
         | :show(_, _, view, _)
-        | :history(_, _, _, view)
+        | :history(_, _, _, view, _)
         | :revisions(_, _, view, _)
       and day == view.as_of
   }
@@ -113,8 +122,14 @@ fn run(command: Command) {
     :list(file, view) => print_report(file.path(), view, reports.directory)
     :show(file, names, view, periods) =>
       print_report(file.path(), view, known => reports.figures(known, names, periods.range()))
-    :history(file, name, described, view) =>
-      print_report(file.path(), view, known => reports.history(known, name, described))
+    :history(file, name, described, view, rates) => print_report(
+      file.path(),
+      view,
+      known => match rates.growth {
+        none => reports.history(known, name, described)
+        some(kind) => reports.growth_history(known, name, described, kind)
+      },
+    )
     :revisions(file, names, view, periods) => print_report(
       file.path(),
       view,

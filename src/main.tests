@@ -250,6 +250,44 @@ test "a bad period, or a range that ends before it starts, is a wrong command li
   })
 }
 
+test "a rate is revised by either of its figures, and across a rebasing" with scenarios {
+  with_forecasts(() => {
+    expect output_of("history bank GDP 2023-Q4 --growth period --csv") == """
+      released,growth,revision
+      2024-01-25,1.00,
+      2024-02-28,0.80,-0.20
+      2024-04-25,1.25,0.45
+
+      """
+  })
+}
+
+test "a rate's history has no revision to or from a word" with scenarios {
+  with_forecasts(() => {
+    expect output_of("history bank GDP 2023-Q4 --growth year --csv")
+      == "released,growth,revision\n2024-01-25,3.06,\n2024-04-25,break,\n"
+    expect output_of("history bank GDP 2024-Q1 --growth period") == """
+      released       growth  revision
+      2024-04-25       0.49
+      2024-05-30  withdrawn
+      2024-06-27       0.25
+
+      """
+  })
+}
+
+test "a rate's history needs both periods, and bridges no gap" with scenarios {
+  with_forecasts(() => {
+    expect run_command("history bank GDP 2023-Q3 --growth {each(Kind.all).name}")
+      == refused("GDP has no growth rate for 2023-Q3")
+    expect run_command("history bank GDP 2024-Q1 --growth period --as-of 2024-04-24")
+      == refused("GDP has no growth rate for 2024-Q1 as of 2024-04-24")
+    expect run_command("history bank GDP 2024-01 --growth period")
+      == refused("GDP is quarterly, so it has no period 2024-01")
+    expect is_wrong_command_line("history bank GDP 2023-Q4 --growth monthly")
+  })
+}
+
 test "an extract is the same file as if nothing later had been imported" with scenarios {
   with_bank(() => {
     write_file("early.csv", releases.lines()[..5].join("\n"))

@@ -399,8 +399,91 @@ fn Ends.keep(self, period: Str) -> Bool {
   @first_month() <= first and last <= @last_month()
 }
 
+const growth_kinds: [Str] = ["period", "year", "annualized"]
+
+fn per_year_of(period: Str) -> Int {
+  if period.contains("Q") { 4 } else { 12 }
+}
+
+fn compared_with(period: Str, growth: Str) -> Text {
+  year = period[..4].to_int() else panic("that's its year")
+  if growth == "year" { return "{year - 1}{period[4..]}" }
+  match period[5..] {
+    "Q1" => "{year - 1}-Q4"
+    "01" => "{year - 1}-12"
+    else => "{period[..6]}{(period[6..].to_int() else panic("that's a digit")) - 1}"
+  }
+}
+
+fn stood_on(rows: [Row], name: Str, period: Str, day: Day) -> Row? {
+  rows
+    .filter(row => row.name == name and row.period == period and row.day <= day)
+    .max_by(row => row.day)
+}
+
+// A word has no hundredths.
+data Rate { day: Day, printed: Text, hundredths: Int? = none }
+
+fn rate_on(rows: [Row], name: Str, period: Str, growth: Str, day: Day) -> Rate? {
+  later = try stood_on(rows, name, period, day)
+  earlier = try stood_on(rows, name, compared_with(period, growth), day)
+  if earlier.is_withdrawal() or later.is_withdrawal() { return Rate { day, printed: "withdrawn" } }
+  if earlier.base != later.base { return Rate { day, printed: "break" } }
+  if min(earlier.hundredths, later.hundredths) <= 0 { return Rate { day, printed: "undefined" } }
+
+  var top: i128 = 10_000, bottom: i128 = 1
+  for _ in 0..(if growth == "annualized" { per_year_of(period) } else { 1 }) {
+    top *= later.hundredths
+    bottom *= earlier.hundredths
+  }
+
+  (whole, twice_left) = (Int(top / bottom), top % bottom * 2)
+  rounds_up = twice_left > bottom or (twice_left == bottom and whole % 2 == 1)
+  hundredths = whole - 10_000 + if rounds_up { 1 } else { 0 }
+  Rate { day, printed: decimal(hundredths, 2), hundredths }
+}
+
+// It tries every day, whether or not there was a release.
+fn rate_changes(rows: [Row], name: Str, period: Str, growth: Str) -> List<Rate> {
+  var rates = List<Rate>()
+  for day in 1..=6 {
+    rates.push(rate_on(rows, name, period, growth, day) else continue)
+  }
+
+  rates.dedup_by(rate => copy rate.printed)
+  rates
+}
+
+fn rate_difference(period: Str, earlier: Rate, later: Rate) -> Difference? {
+  hundredths = (try later.hundredths) - (try earlier.hundredths)
+  Difference { period, base: "", hundredths, places: 2 }
+}
+
+fn check_rate_history(source: Str, rows: [Row], name: Str, period: Str, growth: Str) {
+  rates = rate_changes(rows, name, period, growth)
+  outcome = run_command("history {source} {name} {period} --growth {growth}")
+  if rates.is_empty() {
+    expect outcome.exit_code == 1 and outcome.stdout == ""
+    return
+  }
+
+  var printed = "released,growth,revision\n"
+  for i, rate in rates {
+    revision = if i == 0 { none } else { rate_difference(period, rates[i - 1], rate)?.digits() }
+    printed.add("{date_of(rate.day)},{rate.printed},{revision else ""}\n")
+  }
+
+  expect outcome == printing(printed)
+}
+
 // `source` names the file, and the day that these rows were known by.
 fn check_options(source: Str, rows: [Row], ends: Ends) {
+  for growth in growth_kinds {
+    for row in standing(rows) {
+      check_rate_history(source, rows, row.name, row.period, growth)
+    }
+  }
+
   ranged = "{source}{ends.options()}"
   if ends.last_month() < ends.first_month() {
     for command in ["show", "revisions"] { expect run_command("{command} {ranged}").exit_code == 2 }

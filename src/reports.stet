@@ -2,6 +2,7 @@
 import time { Date }
 import ./databank { Name }
 import ./figure { Base, Entry }
+import ./growth { Kind }
 import ./known { Known }
 import ./period { Index, Period, Range }
 import ./revisions
@@ -70,12 +71,7 @@ fn standing_row(name: Name, stored: Series, index: Index) -> List<Text> {
 
 // Each change to one figure, oldest first.
 pub fn history(known: Known, name: Name, described: Period) -> Sheet {
-  stored = find(known, name)
-  if described.frequency != stored.frequency {
-    fail NotFound { message: "{name} is {stored.frequency}, so it has no period {described}" }
-  }
-
-  events = stored.history(described.index)
+  events = find_with_period(known, name, described).history(described.index)
   if events.is_empty() {
     fail NotFound { message: "{name} has no figure for {described}{as_of_text(known.day)}" }
   }
@@ -90,9 +86,8 @@ pub fn history(known: Known, name: Name, described: Period) -> Sheet {
   var previous: Entry? = none
   for event in events {
     (value, base) = entry_cells(event.entry)
-    revision = if previous is some(entry) { figure.revision(entry, event.entry) } else { none }
-    revision_text = revision.map(amount => "{amount}") else ""
-    report.add(["{event.released}", value, base, revision_text, event_name(previous, event.entry)])
+    revision = revision_text(previous, event.entry)
+    report.add(["{event.released}", value, base, revision, event_name(previous, event.entry)])
     previous = event.entry
   }
 
@@ -110,6 +105,29 @@ fn event_name(previous: Entry?, entry: Entry) -> Str {
       "rebased"
     }
   }
+}
+
+// Each change to one period's growth, oldest first.
+pub fn growth_history(known: Known, name: Name, described: Period, kind: Kind) -> Sheet {
+  events = growth.history(find_with_period(known, name, described), described.index, kind)
+  if events.is_empty() {
+    fail NotFound { message: "{name} has no growth rate for {described}{as_of_text(known.day)}" }
+  }
+
+  var report = Sheet([("released", :left), ("growth", :right), ("revision", :right)])
+  var previous: Entry? = none
+  for event in events {
+    entry = event.growth.as_entry()
+    report.add(["{event.released}", "{event.growth}", revision_text(previous, entry)])
+    previous = entry
+  }
+
+  report
+}
+
+fn revision_text(previous: Entry?, entry: Entry) -> Text {
+  earlier = previous else return ""
+  figure.revision(earlier, entry).map(amount => "{amount}") else ""
 }
 
 // With no names, it's of every series.
@@ -155,6 +173,15 @@ fn for_each_series(known: Known, names: [Name], visit: fn(Name, Series)) {
 
 fn find(known: Known, name: Name) -> Series {
   known.get(name) else fail NotFound { message: "there's no series {name}{as_of_text(known.day)}" }
+}
+
+fn find_with_period(known: Known, name: Name, described: Period) -> Series {
+  stored = find(known, name)
+  if described.frequency != stored.frequency {
+    fail NotFound { message: "{name} is {stored.frequency}, so it has no period {described}" }
+  }
+
+  stored
 }
 
 fn as_of_text(day: Date?) -> Text { day.map(date => " as of {date}") else "" }

@@ -11,6 +11,9 @@ pub type Edition = Map<Index, Entry>
 // A release that changed what was known about a period.
 pub data Event { released: Date, entry: Entry }
 
+// What stood for two periods at the end of one day.
+pub data Pair { released: Date, earlier: Entry, later: Entry }
+
 // Two different entries for one period on one day.
 pub data Conflict { period: Period, released: Date, stored: Entry, offered: Entry }
 
@@ -62,6 +65,21 @@ pub fn Series.history(self, period: Index) -> List<Event> {
 
   proof events_tell_all(@chain, period)
   @chain.filter_map(release => event_in(release, period))
+}
+
+// Each change to either of two periods once both have been listed, oldest first.
+pub fn Series.joint_history(self, earlier: Index, later: Index) -> List<Pair> {
+  var pairs = List<Pair>(), earlier_entry: Entry? = none, later_entry: Entry? = none
+  for release in @chain {
+    (earlier_event, later_event) = (event_in(release, earlier), event_in(release, later))
+    if earlier_event is none and later_event is none { continue }
+    if earlier_event is some(event) { earlier_entry = event.entry }
+    if later_event is some(event) { later_entry = event.entry }
+    (some(before), some(after)) = (earlier_entry, later_entry) else continue
+    pairs.push(Pair { released: release.date, earlier: before, later: after })
+  }
+
+  pairs
 }
 
 // The newest change to a period, which may be its withdrawal.
