@@ -71,11 +71,13 @@ figure is zero or negative.
 - `history` has a row for each day that the printed rate or word first appears or changes, even if
   only the earlier period was revised. A revision is the printed rate less the row before's. Rates
   have no base, so revisions carry across a rebasing. With no rows, it's refused.
+- `show` has each period's last row of that history.
 
 ## Ranges of periods
 `show` and `revisions` take `--from PERIOD` and `--to PERIOD`, together or alone. Each may be a month
 or a quarter, whatever the series' frequency. They keep the periods that lie wholly between the start
-of the one and the end of the other, so `--from 2023-11` leaves out 2023-Q4.
+of the one and the end of the other, so `--from 2023-11` leaves out 2023-Q4. A rate may still use an
+earlier period that's outside the range.
 
 A range is how to keep back history and the newest periods out of `total`. Back history had already
 been revised when it was first stored, and the newest periods haven't been revised yet, so both pull

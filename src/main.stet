@@ -21,7 +21,7 @@ type Command =
   // print the series directory
   | list(bank: cli.File, View)
   // print the figures that stood, of the series named or else of all
-  | show(bank: cli.File, series: List<Name>, View, Periods)
+  | show(bank: cli.File, series: List<Name>, View, Rates, Periods)
   // print each change to one figure, such as that for 2024-03 or 2024-Q1
   | history(bank: cli.File, series: Name, period: Period, View, Rates)
   // measure the typical revisions, of the series named or else of all
@@ -97,7 +97,7 @@ fn bank_of(command: Command) -> read cli.File {
   match command {
     :add(bank, _)
       | :list(bank, _)
-      | :show(bank, _, _, _)
+      | :show(bank, _, _, _, _)
       | :history(bank, _, _, _, _)
       | :revisions(bank, _, _, _)
       | :extract(bank, _) => bank
@@ -108,7 +108,7 @@ fn run(command: Command) {
   // A report's Known is of the day on the command line.
   claim before Known.of(_, day) {
     command is :list(_, view)
-        | :show(_, _, view, _)
+        | :show(_, _, view, _, _)
         | :history(_, _, _, view, _)
         | :revisions(_, _, view, _)
       and day == view.as_of
@@ -120,8 +120,14 @@ fn run(command: Command) {
   match command {
     :add(file, files) => import_files(file.path(), files)
     :list(file, view) => print_report(file.path(), view, reports.directory)
-    :show(file, names, view, periods) =>
-      print_report(file.path(), view, known => reports.figures(known, names, periods.range()))
+    :show(file, names, view, rates, periods) => print_report(
+      file.path(),
+      view,
+      known => match rates.growth {
+        none => reports.figures(known, names, periods.range())
+        some(kind) => reports.growth_rates(known, names, periods.range(), kind)
+      },
+    )
     :history(file, name, described, view, rates) => print_report(
       file.path(),
       view,

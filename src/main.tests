@@ -288,6 +288,32 @@ test "a rate's history needs both periods, and bridges no gap" with scenarios {
   })
 }
 
+test "show prints the last row of each rate's history" with scenarios {
+  with_forecasts(() => {
+    expect output_of("show bank --growth period --as-of 2024-05-30") == """
+      released    series  period      growth
+      2024-04-25  GDP     2023-Q4       1.25
+      2024-05-30  GDP     2024-Q1  withdrawn
+      2024-03-10  NET     2024-02       0.12
+      2024-04-10  NET     2024-03       0.00
+      2024-05-10  NET     2024-04  undefined
+
+      """
+
+    // The release of March gave 101.0 another digit, which left the rate as it was.
+    expect output_of("show bank GDP --growth period --as-of 2024-03-28 --csv")
+      == "released,series,period,growth\n2024-02-28,GDP,2023-Q4,0.80\n"
+  })
+}
+
+test "a rate may use an earlier period that's outside the range" with scenarios {
+  with_forecasts(() => {
+    expect output_of("show bank --growth period --from 2024-02 --to 2024-02 --csv")
+      == "released,series,period,growth\n2024-03-10,NET,2024-02,0.12\n"
+    expect output_of("show bank NET --growth year") == "released  series  period  growth\n"
+  })
+}
+
 test "an extract is the same file as if nothing later had been imported" with scenarios {
   with_bank(() => {
     write_file("early.csv", releases.lines()[..5].join("\n"))

@@ -476,6 +476,16 @@ fn check_rate_history(source: Str, rows: [Row], name: Str, period: Str, growth: 
   expect outcome == printing(printed)
 }
 
+fn rates_of(rows: [Row], growth: Str, ends: Ends) -> Text {
+  var printed = "released,series,period,growth\n"
+  for row in standing(rows).filter(row => ends.keep(row.period)) {
+    rate = rate_changes(rows, row.name, row.period, growth).last() else continue
+    printed.add("{date_of(rate.day)},{row.name},{row.period},{rate.printed}\n")
+  }
+
+  printed
+}
+
 // `source` names the file, and the day that these rows were known by.
 fn check_options(source: Str, rows: [Row], ends: Ends) {
   for growth in growth_kinds {
@@ -493,6 +503,9 @@ fn check_options(source: Str, rows: [Row], ends: Ends) {
   kept = rows.filter(row => ends.keep(row.period))
   expect run_command("show {ranged}") == printing(csv_of(standing(kept)))
   expect run_command("revisions {ranged}") == printing(revisions_of(kept))
+  for growth in growth_kinds {
+    expect run_command("show {ranged} --growth {growth}") == printing(rates_of(rows, growth, ends))
+  }
 }
 
 test "every option agrees with a plain list of rows" (

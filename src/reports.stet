@@ -69,6 +69,20 @@ fn standing_row(name: Name, stored: Series, index: Index) -> List<Text> {
   ["{event.released}", name, period_text(stored, index), value, base]
 }
 
+// The growth that stood for each period. With no names, it's of every series.
+pub fn growth_rates(known: Known, names: [Name], range: Range, kind: Kind) -> Sheet {
+  var report =
+    Sheet([("released", :left), ("series", :left), ("period", :left), ("growth", :right)])
+  for_each_series(known, names, (name, stored) => {
+    for index in stored.periods_in(range) {
+      event = growth.history(stored, index, kind).last() else continue
+      report.add(["{event.released}", name, period_text(stored, index), "{event.growth}"])
+    }
+  })
+
+  report
+}
+
 // Each change to one figure, oldest first.
 pub fn history(known: Known, name: Name, described: Period) -> Sheet {
   events = find_with_period(known, name, described).history(described.index)
