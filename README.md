@@ -55,9 +55,9 @@ of src/databank.stet.
   that hasn't been revised on that base counts as 0, and one that was ever withdrawn is left out.
 
 ## Growth rates
-With `--growth KIND`, a report is of rates in place of figures. A period's rate on a day is
-100 × (ratio − 1), worked out exactly and rounded once to two places, with ties to even. The ratio is
-of figures as they both stood that day.
+With `--growth KIND`, `show`, `history` and `revisions` are of rates in place of figures. A period's
+rate on a day is 100 × (ratio − 1), worked out exactly and rounded once to two places, with ties to
+even. The ratio is of two figures as they both stood that day.
 
 | KIND | Ratio |
 |-|-|
@@ -72,6 +72,9 @@ figure is zero or negative.
   only the earlier period was revised. A revision is the printed rate less the row before's. Rates
   have no base, so revisions carry across a rebasing. With no rows, it's refused.
 - `show` has each period's last row of that history.
+- `revisions` has at most one `step` and one `total` row for each series, with no base. `step` covers
+  the revisions in those histories. `total` covers each period from its first rate to its last, and
+  leaves out any period that ever had a word.
 
 ## Ranges of periods
 `show` and `revisions` take `--from PERIOD` and `--to PERIOD`, together or alone. Each may be a month

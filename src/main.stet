@@ -25,7 +25,7 @@ type Command =
   // print each change to one figure, such as that for 2024-03 or 2024-Q1
   | history(bank: cli.File, series: Name, period: Period, View, Rates)
   // measure the typical revisions, of the series named or else of all
-  | revisions(bank: cli.File, series: List<Name>, View, Periods)
+  | revisions(bank: cli.File, series: List<Name>, View, Rates, Periods)
   // write a standalone databank of what was known on a day
   | extract(bank: cli.File, Extract)
 
@@ -99,7 +99,7 @@ fn bank_of(command: Command) -> read cli.File {
       | :list(bank, _)
       | :show(bank, _, _, _, _)
       | :history(bank, _, _, _, _)
-      | :revisions(bank, _, _, _)
+      | :revisions(bank, _, _, _, _)
       | :extract(bank, _) => bank
   }
 }
@@ -110,7 +110,7 @@ fn run(command: Command) {
     command is :list(_, view)
         | :show(_, _, view, _, _)
         | :history(_, _, _, view, _)
-        | :revisions(_, _, view, _)
+        | :revisions(_, _, view, _, _)
       and day == view.as_of
   }
 
@@ -136,10 +136,10 @@ fn run(command: Command) {
         some(kind) => reports.growth_history(known, name, described, kind)
       },
     )
-    :revisions(file, names, view, periods) => print_report(
+    :revisions(file, names, view, rates, periods) => print_report(
       file.path(),
       view,
-      known => reports.typical_revisions(known, names, periods.range()),
+      known => reports.typical_revisions(known, names, periods.range(), rates.growth),
     )
     :extract(file, options) => write_extract(file.path(), options.as_of, options.out.path())
   }

@@ -314,6 +314,22 @@ test "a rate may use an earlier period that's outside the range" with scenarios 
   })
 }
 
+test "the revisions of rates have no base, and a word leaves its period with no total"
+    with scenarios {
+  with_forecasts(() => {
+    expect output_of("revisions bank --growth period --to 2024-03 --csv") == """
+      series,base,measure,count,mean,mean_abs,median_abs,largest,largest_in
+      GDP,,step,2,0.1250,0.3250,0.3250,0.45,2023-Q4
+      GDP,,total,1,0.2500,0.2500,0.2500,0.25,2023-Q4
+      NET,,total,2,0.0000,0.0000,0.0000,0.00,2024-02
+
+      """
+
+    // 2023-Q4's only rate is followed by a break.
+    expect output_of("revisions bank --growth year --csv").lines().size == 1
+  })
+}
+
 test "an extract is the same file as if nothing later had been imported" with scenarios {
   with_bank(() => {
     write_file("early.csv", releases.lines()[..5].join("\n"))

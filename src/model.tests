@@ -486,6 +486,28 @@ fn rates_of(rows: [Row], growth: Str, ends: Ends) -> Text {
   printed
 }
 
+fn rate_revisions_of(rows: [Row], growth: Str, ends: Ends) -> Text {
+  var printed = "series,base,measure,count,mean,mean_abs,median_abs,largest,largest_in\n"
+  for name in ["A", "B"] {
+    var steps = List<Difference>(), totals = List<Difference>()
+    for period in periods_of(rows).filter(period => ends.keep(period)) {
+      rates = rate_changes(rows, name, period, growth)
+      for i in 1..rates.size {
+        steps.push(rate_difference(period, rates[i - 1], rates[i]) else continue)
+      }
+
+      if rates.is_empty() or rates.any(rate => rate.hundredths is none) { continue }
+      total = rate_difference(period, rates[0], rates[rates.size - 1]) else panic("both are rates")
+      totals.push(total)
+    }
+
+    if not steps.is_empty() { printed.add("{name},,step,{summary_of(steps)}\n") }
+    if not totals.is_empty() { printed.add("{name},,total,{summary_of(totals)}\n") }
+  }
+
+  printed
+}
+
 // `source` names the file, and the day that these rows were known by.
 fn check_options(source: Str, rows: [Row], ends: Ends) {
   for growth in growth_kinds {
@@ -505,6 +527,8 @@ fn check_options(source: Str, rows: [Row], ends: Ends) {
   expect run_command("revisions {ranged}") == printing(revisions_of(kept))
   for growth in growth_kinds {
     expect run_command("show {ranged} --growth {growth}") == printing(rates_of(rows, growth, ends))
+    expect run_command("revisions {ranged} --growth {growth}")
+      == printing(rate_revisions_of(rows, growth, ends))
   }
 }
 

@@ -144,8 +144,8 @@ fn revision_text(previous: Entry?, entry: Entry) -> Text {
   figure.revision(earlier, entry).map(amount => "{amount}") else ""
 }
 
-// With no names, it's of every series.
-pub fn typical_revisions(known: Known, names: [Name], range: Range) -> Sheet {
+// With no names, it's of every series. With a kind of growth, it's of those rates.
+pub fn typical_revisions(known: Known, names: [Name], range: Range, kind: Kind?) -> Sheet {
   var report = Sheet([
     ("series", :left),
     ("base", :left),
@@ -158,7 +158,7 @@ pub fn typical_revisions(known: Known, names: [Name], range: Range) -> Sheet {
     ("largest_in", :left),
   ])
   for_each_series(known, names, (name, stored) => {
-    for summary in revisions.summarize(stored, range) {
+    for summary in revisions.summarize(stored, range, kind) {
       report.add([
         name,
         base_text(summary.base),

@@ -2,6 +2,7 @@
 import big { Integer }
 import ./amount { Amount }
 import ./figure { Base, Entry }
+import ./growth { Kind }
 import ./period { Index, Period, Range }
 import ./series { Series }
 
@@ -30,38 +31,39 @@ pub data Summary {
 // Averages have this many more places than the most precise revision in them.
 const extra_places = 2
 
-pub fn summarize(stored: Series, range: Range) -> List<Summary> {
+// With a kind of growth, it's of the revisions to those rates, and otherwise to the figures.
+pub fn summarize(stored: Series, range: Range, kind: Kind?) -> List<Summary> {
   // A row is of all the revisions of its measure that are on its base, and of no others.
   claim every summary in result {
-    own = on_base(revisions_of(stored, range).by(summary.measure), summary.base)
+    own = on_base(revisions_of(stored, range, kind).by(summary.measure), summary.base)
     not own.is_empty() and summary == summary_of(summary.measure, summary.base, own)
   }
 
   // No revision is left without a row.
   claim every measure: Measure {
-    every revision in revisions_of(stored, range).by(measure) {
+    every revision in revisions_of(stored, range, kind).by(measure) {
       any summary in result { summary.measure == measure and summary.base == revision.base }
     }
   }
 
-  Revisions { steps, totals } = revisions_of(stored, range)
+  Revisions { steps, totals } = revisions_of(stored, range, kind)
   var summaries = summaries_by_base(:step, steps) + summaries_by_base(:total, totals)
   summaries.sort_by(summary => summary.base else -1)
   summaries
 }
 
-fn revisions_of(stored: Series, range: Range) -> Revisions {
+fn revisions_of(stored: Series, range: Range, kind: Kind?) -> Revisions {
   // They're just the steps and the totals in the history of each period in the range.
   claim every revision: Revision {
     result.steps.has(revision)
       == (range.has(Period { frequency: stored.frequency, index: revision.period })
-        and is_step(revision, entries_of(stored, revision.period)))
+        and is_step(revision, entries_of(stored, revision.period, kind)))
   }
 
   claim every revision: Revision {
     result.totals.has(revision)
       == (range.has(Period { frequency: stored.frequency, index: revision.period })
-        and is_total(revision, entries_of(stored, revision.period)))
+        and is_total(revision, entries_of(stored, revision.period, kind)))
   }
 
   var steps = List<Revision>(), totals = List<Revision>()
@@ -70,21 +72,28 @@ fn revisions_of(stored: Series, range: Range) -> Revisions {
     invariant every revision: Revision {
       steps.has(revision)
         == (periods[..at].has(revision.period)
-          and is_step(revision, entries_of(stored, revision.period)))
+          and is_step(revision, entries_of(stored, revision.period, kind)))
     }
 
     invariant every revision: Revision {
       totals.has(revision)
         == (periods[..at].has(revision.period)
-          and is_total(revision, entries_of(stored, revision.period)))
+          and is_total(revision, entries_of(stored, revision.period, kind)))
     }
 
-    entries = stored.history(index).map(event => event.entry)
+    entries = history_of(stored, index, kind)
     steps.append(steps_of(index, entries))
     if total_of(index, entries) is some(total) { totals.push(total) }
   }
 
   Revisions { steps, totals }
+}
+
+fn history_of(stored: Series, index: Index, kind: Kind?) -> List<Entry> {
+  match kind {
+    none => stored.history(index).map(event => event.entry)
+    some(rates) => growth.history(stored, index, rates).map(event => event.growth.as_entry())
+  }
 }
 
 fn steps_of(index: Index, entries: [Entry]) -> List<Revision> {
@@ -258,8 +267,11 @@ spec fn on_base(revisions: [Revision], base: Base) -> [Revision] {
   revisions.filter(revision => revision.base == base)
 }
 
-spec fn entries_of(stored: Series, index: Index) -> [Entry] {
-  stored.events(index).map(event => event.entry)
+spec fn entries_of(stored: Series, index: Index, kind: Kind?) -> [Entry] {
+  match kind {
+    none => stored.events(index).map(event => event.entry)
+    some(rates) => growth.history(stored, index, rates).map(event => event.growth.as_entry())
+  }
 }
 
 // Whether it's a change of value from one entry to the very next.

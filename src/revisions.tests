@@ -22,7 +22,7 @@ fn entry_of(word: Str) -> Entry {
 
 // The measure, base, count, mean, mean absolute, median absolute, largest, and its period.
 fn summaries(histories: [Str]) -> List<Text> {
-  summarize(series_of(histories), Range {}).map(s => {
+  summarize(series_of(histories), Range {}, none).map(s => {
     averages = "{s.mean} {s.mean_absolute} {s.median_absolute}"
     "{s.measure} {s.base else 0} {s.count} {averages} {s.largest.amount} {s.largest.period}"
   })
