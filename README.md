@@ -76,6 +76,17 @@ figure is zero or negative.
   the revisions in those histories. `total` covers each period from its first rate to its last, and
   leaves out any period that ever had a word.
 
+## First and later releases
+`show --nth N` prints each period as it stood after its Nth release, and `released` is that release's
+day. The first is the one that first gave the period a figure. Every later release of the series
+counts, even one that repeats or omits the period. A period whose Nth release hasn't come has no
+row. With `--growth`, the row has that day's rate or word, and there's no row if it had neither.
+
+**Warning: only stored releases are counted.** The oldest stored release counts as first for all its
+back history, though those figures may have been revised many times before. Use `--from` to leave
+them out. And a release with no rows can't be counted, so if a release changed nothing, import at
+least one row that it repeated.
+
 ## Ranges of periods
 `show` and `revisions` take `--from PERIOD` and `--to PERIOD`, together or alone. Each may be a month
 or a quarter, whatever the series' frequency. They keep the periods that lie wholly between the start

@@ -52,6 +52,12 @@ pub fn history(stored: Series, index: Index, kind: Kind) -> List<Event> {
   events
 }
 
+// A period's growth at the end of that day, or none if either period hadn't been listed.
+pub fn on_day(stored: Series, index: Index, kind: Kind, day: Date) -> Growth? {
+  earlier = try stored.entry_on(day, try kind.earlier(stored.frequency, index))
+  between(earlier, try stored.entry_on(day, index), kind.power(stored.frequency))
+}
+
 fn between(earlier: Entry, later: Entry, power: Size) -> Growth {
   (:published(before), :published(after)) = (earlier, later) else return :withdrawn
   if before.base != after.base { return :base_break }

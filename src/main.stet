@@ -12,6 +12,7 @@ import ./importer
 import ./known { Known }
 import ./period { Period, Range }
 import ./reports
+import ./series { Nth }
 import ./sheet { Sheet }
 
 // Stores every published revision of economic series, and tells what was known on any day.
@@ -21,7 +22,7 @@ type Command =
   // print the series directory
   | list(bank: cli.File, View)
   // print the figures that stood, of the series named or else of all
-  | show(bank: cli.File, series: List<Name>, View, Rates, Periods)
+  | show(bank: cli.File, series: List<Name>, View, Rates, Periods, Show)
   // print each change to one figure, such as that for 2024-03 or 2024-Q1
   | history(bank: cli.File, series: Name, period: Period, View, Rates)
   // measure the typical revisions, of the series named or else of all
@@ -47,6 +48,10 @@ data Periods {
 
 fn Periods.range(self) -> Range { Range { from: @from, to: @to } }
 
+data Show {
+  nth: Nth?,  // print each period as it stood after its Nth release
+}
+
 data Extract {
   as_of: Date,    // keep what was released by the end of this day
   out: cli.File,  // the new databank, which mustn't exist yet
@@ -56,6 +61,7 @@ Command is cli.Cli { add as "import" }
 View is cli.Cli { as_of as "--as-of DATE" }
 Rates is cli.Cli { growth as "--growth KIND" }
 Periods is cli.Cli { from as "--from PERIOD", to as "--to PERIOD" }
+Show is cli.Cli { nth as "--nth N" }
 Extract is cli.Cli { as_of as "--as-of DATE", out as "-o --out FILE" }
 
 data Stop { message: Text }
@@ -97,7 +103,7 @@ fn bank_of(command: Command) -> read cli.File {
   match command {
     :add(bank, _)
       | :list(bank, _)
-      | :show(bank, _, _, _, _)
+      | :show(bank, _, _, _, _, _)
       | :history(bank, _, _, _, _)
       | :revisions(bank, _, _, _, _)
       | :extract(bank, _) => bank
@@ -108,7 +114,7 @@ fn run(command: Command) {
   // A report's Known is of the day on the command line.
   claim before Known.of(_, day) {
     command is :list(_, view)
-        | :show(_, _, view, _, _)
+        | :show(_, _, view, _, _, _)
         | :history(_, _, _, view, _)
         | :revisions(_, _, view, _, _)
       and day == view.as_of
@@ -120,12 +126,12 @@ fn run(command: Command) {
   match command {
     :add(file, files) => import_files(file.path(), files)
     :list(file, view) => print_report(file.path(), view, reports.directory)
-    :show(file, names, view, rates, periods) => print_report(
+    :show(file, names, view, rates, periods, show) => print_report(
       file.path(),
       view,
       known => match rates.growth {
-        none => reports.figures(known, names, periods.range())
-        some(kind) => reports.growth_rates(known, names, periods.range(), kind)
+        none => reports.figures(known, names, periods.range(), show.nth)
+        some(kind) => reports.growth_rates(known, names, periods.range(), kind, show.nth)
       },
     )
     :history(file, name, described, view, rates) => print_report(

@@ -333,6 +333,7 @@ test "an extract that's imported into agrees with a plain list of rows" (
 // print. Its series are longer, with neighbors, gaps and periods that are a year apart.
 
 type Place = Int where 0 <= it <= 4
+type Count = Int where 1 <= it <= 5
 
 const spread_months: [Str] = ["2023-01", "2023-12", "2024-01", "2024-02", "2024-04"]
 const spread_quarters: [Str] = ["2023-Q1", "2023-Q3", "2023-Q4", "2024-Q1", "2024-Q2"]
@@ -476,10 +477,34 @@ fn check_rate_history(source: Str, rows: [Row], name: Str, period: Str, growth: 
   expect outcome == printing(printed)
 }
 
-fn rates_of(rows: [Row], growth: Str, ends: Ends) -> Text {
+fn nth_day(rows: [Row], name: Str, period: Str, nth: Int) -> Day? {
+  own = rows.filter(row => row.name == name)
+  figures = own.filter(row => row.period == period and not row.is_withdrawal())
+  first = try figures.map(row => row.day).min()
+  Set.of(own.map(row => row.day)).keys().filter(day => day >= first).sorted().get(nth - 1)
+}
+
+fn nth_figures_of(rows: [Row], ends: Ends, nth: Int) -> Text {
+  var found = List<Row>()
+  for row in standing(rows).filter(row => ends.keep(row.period)) {
+    day = nth_day(rows, row.name, row.period, nth) else continue
+    stood = stood_on(rows, row.name, row.period, day) else panic("it had a figure by then")
+    found.push(Row { ..stood, day })
+  }
+
+  csv_of(found)
+}
+
+fn rates_of(rows: [Row], growth: Str, ends: Ends, nth: Int? = none) -> Text {
   var printed = "released,series,period,growth\n"
   for row in standing(rows).filter(row => ends.keep(row.period)) {
-    rate = rate_changes(rows, row.name, row.period, growth).last() else continue
+    rate = if nth is some(count) {
+      day = nth_day(rows, row.name, row.period, count) else continue
+      rate_on(rows, row.name, row.period, growth, day) else continue
+    } else {
+      rate_changes(rows, row.name, row.period, growth).last() else continue
+    }
+
     printed.add("{date_of(rate.day)},{row.name},{row.period},{rate.printed}\n")
   }
 
@@ -509,7 +534,7 @@ fn rate_revisions_of(rows: [Row], growth: Str, ends: Ends) -> Text {
 }
 
 // `source` names the file, and the day that these rows were known by.
-fn check_options(source: Str, rows: [Row], ends: Ends) {
+fn check_options(source: Str, rows: [Row], ends: Ends, nth: Int) {
   for growth in growth_kinds {
     for row in standing(rows) {
       check_rate_history(source, rows, row.name, row.period, growth)
@@ -525,8 +550,11 @@ fn check_options(source: Str, rows: [Row], ends: Ends) {
   kept = rows.filter(row => ends.keep(row.period))
   expect run_command("show {ranged}") == printing(csv_of(standing(kept)))
   expect run_command("revisions {ranged}") == printing(revisions_of(kept))
+  expect run_command("show {ranged} --nth {nth}") == printing(nth_figures_of(rows, ends, nth))
   for growth in growth_kinds {
     expect run_command("show {ranged} --growth {growth}") == printing(rates_of(rows, growth, ends))
+    expect run_command("show {ranged} --growth {growth} --nth {nth}")
+      == printing(rates_of(rows, growth, ends, nth))
     expect run_command("revisions {ranged} --growth {growth}")
       == printing(rate_revisions_of(rows, growth, ends))
   }
@@ -537,13 +565,54 @@ test "every option agrees with a plain list of rows" (
   busy: [Listing; 24],
   sparse: [Listing; 7],
   ends: Ends,
+  nth: Count,
   day: Day,
 ) with scenarios {
   set_time_limit(120s)
   held = rows_of("A", kinds[0], busy) + rows_of("B", kinds[1], sparse)
   scenarios.run(main.main, autostart: false, files: [("in.csv", csv_of(held))], () => {
     expect run_command("import bank in.csv").exit_code == 0
-    check_options("bank --csv", held, Ends { from: none, to: none })
-    check_options("bank --csv --as-of {date_of(day)}", held.filter(row => row.day <= day), ends)
+    check_options("bank --csv", held, Ends { from: none, to: none }, nth)
+    check_options(
+      "bank --csv --as-of {date_of(day)}",
+      held.filter(row => row.day <= day),
+      ends,
+      nth,
+    )
   })
+}
+
+// This one uses no model, so it doesn't share a model's reading of the rules.
+test "a row is the same in a databank that has nothing released after its day" (
+  kind: Kind,
+  listings: [Listing; 24],
+  nth: Count,
+  day: Day,
+) with scenarios {
+  set_time_limit(120s)
+  held = rows_of("A", kind, listings)
+  scenarios.run(main.main, autostart: false, () => {
+    write_file("all.csv", csv_of(held))
+    write_file("early.csv", csv_of(held.filter(row => row.day <= day)))
+    for bank in ["all", "early"] {
+      expect run_command("import {bank} {bank}.csv").exit_code == 0
+    }
+
+    for growth in ["", " --growth period", " --growth year", " --growth annualized"] {
+      expect rows_by(day, "show early{growth}").has_all(rows_by(day, "show all{growth}"))
+      expect rows_by(day, "show early --nth {nth}{growth}")
+        == rows_by(day, "show all --nth {nth}{growth}")
+      for period in periods_of(held) {
+        expect rows_by(day, "history early A {period}{growth}")
+          == rows_by(day, "history all A {period}{growth}")
+      }
+    }
+  })
+}
+
+// The rows that a report prints for that day and earlier ones.
+fn rows_by(day: Day, command: Str) -> Set<Text> {
+  outcome = run_command("{command} --csv")
+  expect outcome.exit_code == 0 or outcome.stderr.contains(" no ")
+  Set.of(outcome.stdout.lines().filter(line => line[..10] <= date_of(day)).map(line => copy line))
 }

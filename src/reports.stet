@@ -6,7 +6,7 @@ import ./growth { Kind }
 import ./known { Known }
 import ./period { Index, Period, Range }
 import ./revisions
-import ./series { Series }
+import ./series { Nth, Series }
 import ./sheet { Sheet }
 
 pub data NotFound { message: Text }
@@ -39,9 +39,9 @@ pub fn directory(known: Known) -> Sheet {
   report
 }
 
-// The figure that stood for each period, in the columns that an import has. With no names, it's of
-// every series.
-pub fn figures(known: Known, names: [Name], range: Range) -> Sheet {
+// The figure that stood for each period, in the end or else after its Nth release, in the columns
+// that an import has. With no names, it's of every series.
+pub fn figures(known: Known, names: [Name], range: Range, nth: Nth?) -> Sheet {
   var report = Sheet([
     ("released", :left),
     ("series", :left),
@@ -50,7 +50,12 @@ pub fn figures(known: Known, names: [Name], range: Range) -> Sheet {
     ("base", :left),
   ])
   for_each_series(known, names, (name, stored) => {
-    for index in stored.periods_in(range) { report.add(standing_row(name, stored, index)) }
+    for index in stored.periods_in(range) {
+      report.add(match nth {
+        none => standing_row(name, stored, index)
+        some(count) => nth_row(name, stored, index, count) else continue
+      })
+    }
   })
 
   report
@@ -69,18 +74,31 @@ fn standing_row(name: Name, stored: Series, index: Index) -> List<Text> {
   ["{event.released}", name, period_text(stored, index), value, base]
 }
 
-// The growth that stood for each period. With no names, it's of every series.
-pub fn growth_rates(known: Known, names: [Name], range: Range, kind: Kind) -> Sheet {
+fn nth_row(name: Name, stored: Series, index: Index, nth: Nth) -> List<Text>? {
+  day = try stored.nth_release(index, nth)
+  (value, base) = entry_cells(stored.entry_on(day, index) else panic("it had its first release"))
+  ["{day}", name, period_text(stored, index), value, base]
+}
+
+// The growth that stood for each period, in the end or else after its Nth release. With no names,
+// it's of every series.
+pub fn growth_rates(known: Known, names: [Name], range: Range, kind: Kind, nth: Nth?) -> Sheet {
   var report =
     Sheet([("released", :left), ("series", :left), ("period", :left), ("growth", :right)])
   for_each_series(known, names, (name, stored) => {
     for index in stored.periods_in(range) {
-      event = growth.history(stored, index, kind).last() else continue
+      event = shown_growth(stored, index, kind, nth) else continue
       report.add(["{event.released}", name, period_text(stored, index), "{event.growth}"])
     }
   })
 
   report
+}
+
+fn shown_growth(stored: Series, index: Index, kind: Kind, nth: Nth?) -> growth.Event? {
+  count = nth else return growth.history(stored, index, kind).last()
+  day = try stored.nth_release(index, count)
+  growth.Event { released: day, growth: try growth.on_day(stored, index, kind, day) }
 }
 
 // Each change to one figure, oldest first.

@@ -1,4 +1,5 @@
 // One series, as a chain of releases that each hold only what they revised.
+import big { Integer }
 import bytes { Bytes }
 import time { Date }
 import ./figure { Entry }
@@ -10,6 +11,9 @@ pub type Edition = Map<Index, Entry>
 
 // A release that changed what was known about a period.
 pub data Event { released: Date, entry: Entry }
+
+// A count of releases. It has no upper limit, since one that's too large just hasn't come yet.
+pub type Nth = Integer where it.sign() > 0, "must be a whole number from 1 up"
 
 // What stood for two periods at the end of one day.
 pub data Pair { released: Date, earlier: Entry, later: Entry }
@@ -104,6 +108,21 @@ pub fn Series.standing(self, period: Index) -> Event? {
   at = @chain.find_last_where(release => event_in(release, period) is not none)
   proof last_revision_stands(@chain, period, at else -1)
   event_in(@chain[try at], period)
+}
+
+// What stood for a period at the end of that day.
+pub fn Series.entry_on(self, day: Date, period: Index) -> Entry? {
+  at = @chain.find_last_where(
+    release => release.date <= day and event_in(release, period) is not none
+  )
+  event_in(@chain[try at], period)?.entry
+}
+
+// The day of a period's Nth release. The first is the one that first gave it a figure, and every
+// later release of the series counts.
+pub fn Series.nth_release(self, period: Index, nth: Nth) -> Date? {
+  first = try @chain.find_where(release => release.change(period) is some(:revised(:published(_))))
+  @chain.get(try nth.add_int(first - 1).to_int())?.date
 }
 
 // The series as it was at the end of that day, or none if it hadn't been released yet.
