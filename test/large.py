@@ -3,6 +3,7 @@
 import os
 import random
 import subprocess
+from fractions import Fraction
 
 HEADER = "released,series,period,value,base\n"
 
@@ -27,6 +28,12 @@ def shown(*arguments):
     """The rows that `show` prints, without their dates."""
     lines = vintage("show", *arguments, "--csv").splitlines()[1:]
     return [tuple(line.split(",")[1:]) for line in lines]
+
+
+def rate(earlier, later, power):
+    """A growth rate by Python's own exact arithmetic, whose `round` takes a tie to even."""
+    hundredths = round(10_000 * ((Fraction(later) / Fraction(earlier)) ** power - 1))
+    return f"{'-' if hundredths < 0 else ''}{abs(hundredths) // 100}.{abs(hundredths) % 100:02}"
 
 
 def vintages(name):
@@ -54,6 +61,21 @@ def check_archive():
         assert shown(day) == [row[1:] for row in rows if row[0] == day], day
     assert len(vintage("revisions", "archive").splitlines()) == 1 + 4 * 5 * 2
 
+    # Each release is a full vintage, so a period's first row is its first release.
+    first, latest = {}, {}
+    for at, (_, name, period, _, _) in enumerate(rows):
+        first.setdefault((name, period), at)
+        latest[name, period] = at
+    assert shown("archive", "--nth", "1") == [rows[at][1:] for at in first.values()]
+    for kind, lag, power in [("period", 1, 1), ("year", 12, 1), ("annualized", 1, 12)]:
+        for options, positions in [([], latest), (["--nth", "1"], first)]:
+            assert shown("archive", "--growth", kind, *options) == [
+                (name, period, rate(rows[at - lag][3], rows[at][3], power))
+                for (name, period), at in positions.items()
+                if period >= month(1950 * 12 + lag)
+            ], (kind, options)
+        assert len(vintage("revisions", "archive", "--growth", kind).splitlines()) == 1 + 4 * 2
+
 
 def check_every_period():
     """All the months that there are, in as many runs as possible."""
@@ -63,6 +85,13 @@ def check_every_period():
     import_rows("wide", first + second)
     assert shown("wide") == [row[1:] for row in second]
     assert "A,,total,60000,0.500," in vintage("revisions", "wide", "--csv")
+    assert shown("wide", "--nth", "1", "--from", "0000-Q1", "--to", "9999-Q4") == [
+        row[1:] for row in first
+    ]
+    assert shown("wide", "--growth", "year") == [
+        ("A", month(i), "0.00" if i % 2 else "withdrawn") for i in months[12:]
+    ]
+    assert "A,,total,59994,0.0000," in vintage("revisions", "wide", "--growth", "year", "--csv")
 
 
 def check_long_chain():
@@ -71,8 +100,22 @@ def check_long_chain():
     assert len(vintage("history", "deep", "A", "1999-Q4").splitlines()) == 1 + len(days)
     assert "A,,step,49999,1.00," in vintage("revisions", "deep", "--csv")
 
+    # The first figure is 0, so the first row is a word.
+    import_rows("deep", [(days[0], "A", "1999-Q3", "1", "")])
+    history = vintage("history", "deep", "A", "1999-Q4", "--growth", "annualized")
+    assert len(history.splitlines()) == 1 + len(days)
+    assert "A,,step,49998,100.0000," in vintage("revisions", "deep", "--growth", "period", "--csv")
+    assert shown("deep", "--nth", "50000", "--growth", "period") == [("A", "1999-Q4", "4999800.00")]
+
+
+def check_long_figures():
+    earlier, later = "7." + "3" * 4000, "9" * 300 + "." + "1" * 3000
+    import_rows("long", [("2024-03-01", "A", month(i), v, "") for i, v in enumerate([earlier, later])])
+    assert shown("long", "--growth", "annualized") == [("A", month(1), rate(earlier, later, 12))]
+
 
 random.seed(1)
 check_archive()
 check_every_period()
 check_long_chain()
+check_long_figures()
