@@ -23,6 +23,10 @@ pub fn Amount.minus(self, other: Amount) -> Amount {
 
 // 100 × ((self / `earlier`)^`power` − 1). It's worked out exactly, and rounded once to two places.
 pub fn Amount.percent_over(self, earlier: Amount, power: Size) -> Amount {
+  proved require earlier.units.value() > 0
+
+  claim result.is_percent_over(self, earlier, power)
+
   places = max(@places, earlier.places)
   before = earlier.units_at(places).pow(power)
   change = @units_at(places).pow(power).sub(before)
@@ -46,6 +50,16 @@ pub fn Amount.units_at(self, places: Size) -> Integer {
 pub spec fn Amount.is_difference(self, later: Amount, earlier: Amount) -> Bool {
   @places == max(later.places, earlier.places)
     and @units.value() == later.value_at(@places) - earlier.value_at(@places)
+}
+
+// Whether it's the hundredth nearest to 100 × ((`later` / `earlier`)^`power` − 1), and the even one
+// if two are as near.
+pub spec fn Amount.is_percent_over(self, later: Amount, earlier: Amount, power: Int) -> Bool {
+  places = max(later.places, earlier.places)
+  top = big.power(later.value_at(places), power)
+  bottom = big.power(earlier.value_at(places), power)
+  twice_off = 2 * (@units.value() * bottom - 10_000 * (top - bottom)).abs()
+  @places == 2 and (twice_off < bottom or (twice_off == bottom and @units.value() % 2 == 0))
 }
 
 // What `units_at` returns.

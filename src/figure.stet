@@ -44,12 +44,18 @@ fn subtract(later: Figure, earlier: Figure) -> Amount {
   amount_of(later.digits).minus(amount_of(earlier.digits))
 }
 
-pub fn Figure.is_positive(self) -> Bool { amount_of(@digits).units.sign() > 0 }
+pub fn Figure.is_positive(self) -> Bool {
+  claim result == (amount_of(@digits).units.value() > 0)
+
+  amount_of(@digits).units.sign() > 0
+}
 
 // The growth from one figure to another, with their ratio raised to a power. This is the only place
 // where figures are divided.
 pub fn percent_change(earlier: Figure, later: Figure, power: Size) -> Amount {
   proved require earlier.base == later.base and earlier.is_positive() and later.is_positive()
+
+  claim result.is_percent_over(amount_of(later.digits), amount_of(earlier.digits), power)
 
   amount_of(later.digits).percent_over(amount_of(earlier.digits), power)
 }

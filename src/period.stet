@@ -49,6 +49,10 @@ pub fn Range.is_backward(self) -> Bool {
 
 // Whether the period lies wholly inside it.
 pub fn Range.has(self, period: Period) -> Bool {
+  claim result
+    == ((if @from is some(from) { not starts_before(period, from) } else { true })
+      and if @to is some(to) { not ends_before(to, period) } else { true })
+
   if @from is some(from) and period.first_month() < from.first_month() { return false }
   if @to is some(to) and period.last_month() > to.last_month() { return false }
   true
@@ -60,4 +64,15 @@ pub type Year = Int where 0 <= it <= 9999
 pub fn read_year(text: Str) -> Year? {
   if text.size != 4 { return none }
   Year.of(try text.parse_digits(10))
+}
+
+// The rest of this file is only for the proofs. A period runs from `index` / `per_year` years to
+// (`index` + 1) / `per_year`, and these compare such fractions.
+
+spec fn starts_before(one: Period, other: Period) -> Bool {
+  one.index * other.frequency.per_year < other.index * one.frequency.per_year
+}
+
+spec fn ends_before(one: Period, other: Period) -> Bool {
+  (one.index + 1) * other.frequency.per_year < (other.index + 1) * one.frequency.per_year
 }

@@ -75,6 +75,16 @@ fn standing_row(name: Name, stored: Series, index: Index) -> List<Text> {
 }
 
 fn nth_row(name: Name, stored: Series, index: Index, nth: Nth) -> List<Text>? {
+  // The value is the digits that stood after that release, byte for byte, or else the word.
+  claim match stored.nth_release(index, nth) {
+    none => result is none
+    some(day) => result is some(row) and row.size == 5 and match stored.stood(day, index) {
+      some(:published(stood)) => row[3] == stood.digits
+      some(:withdrawn) => row[3] == "withdrawn" and row[4] == ""
+      none => false
+    }
+  }
+
   day = try stored.nth_release(index, nth)
   (value, base) = entry_cells(stored.entry_on(day, index) else panic("it had its first release"))
   ["{day}", name, period_text(stored, index), value, base]
@@ -96,6 +106,12 @@ pub fn growth_rates(known: Known, names: [Name], range: Range, kind: Kind, nth: 
 }
 
 fn shown_growth(stored: Series, index: Index, kind: Kind, nth: Nth?) -> growth.Event? {
+  // A row has the growth of its own day, which with an N is the day of that release.
+  claim if result is some(event) {
+    growth.on_day(stored, index, kind, event.released) == event.growth
+      and if nth is some(count) { stored.nth_release(index, count) == event.released } else { true }
+  }
+
   count = nth else return growth.history(stored, index, kind).last()
   day = try stored.nth_release(index, count)
   growth.Event { released: day, growth: try growth.on_day(stored, index, kind, day) }

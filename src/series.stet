@@ -48,6 +48,11 @@ pub fn Series.periods(self) -> List<Index> {
 
 // Those of them that lie wholly in the range.
 pub fn Series.periods_in(self, range: Range) -> List<Index> {
+  claim every index: Index {
+    result.has(index)
+      == (range.has(Period { frequency: @frequency, index }) and not @events(index).is_empty())
+  }
+
   @periods().filter(index => range.has(Period { frequency: @frequency, index }))
 }
 
@@ -73,8 +78,39 @@ pub fn Series.history(self, period: Index) -> List<Event> {
 
 // Each change to either of two periods once both have been listed, oldest first.
 pub fn Series.joint_history(self, earlier: Index, later: Index) -> List<Pair> {
+  // The two entries of a pair stood together on its day, and the pairs are in order of day.
+  claim every pair in result {
+    @stood(pair.released, earlier) == pair.earlier and @stood(pair.released, later) == pair.later
+  }
+
+  claim every i in 1..result.size { result[i - 1].released < result[i].released }
+
+  // Nothing is left out: what stood on any day is the newest pair up to that day.
+  claim every day: Date {
+    is_pair_of(pair_by(result, day), @stood(day, earlier), @stood(day, later))
+  }
+
+  proof dates_ascend(@chain)
   var pairs = List<Pair>(), earlier_entry: Entry? = none, later_entry: Entry? = none
-  for release in @chain {
+  for at, release in @chain {
+    invariant earlier_entry == latest(@chain[..at], earlier)
+      and later_entry == latest(@chain[..at], later)
+    invariant is_pair_of(pairs.last(), earlier_entry, later_entry)
+    invariant every pair in pairs { at > 0 and pair.released <= @chain[at - 1].date }
+    invariant every i in 1..pairs.size { pairs[i - 1].released < pairs[i].released }
+    invariant every pair in pairs {
+      stood_after(@chain[..at], pair.released, earlier) == pair.earlier
+        and stood_after(@chain[..at], pair.released, later) == pair.later
+    }
+
+    invariant every day: Date {
+      is_pair_of(
+        pair_by(pairs, day),
+        stood_after(@chain[..at], day, earlier),
+        stood_after(@chain[..at], day, later),
+      )
+    }
+
     (earlier_event, later_event) = (event_in(release, earlier), event_in(release, later))
     if earlier_event is none and later_event is none { continue }
     if earlier_event is some(event) { earlier_entry = event.entry }
@@ -112,15 +148,26 @@ pub fn Series.standing(self, period: Index) -> Event? {
 
 // What stood for a period at the end of that day.
 pub fn Series.entry_on(self, day: Date, period: Index) -> Entry? {
+  claim result == @stood(day, period)
+
   at = @chain.find_last_where(
     release => release.date <= day and event_in(release, period) is not none
   )
+  proof last_revision_stood(@chain, day, period, at else -1)
   event_in(@chain[try at], period)?.entry
 }
 
 // The day of a period's Nth release. The first is the one that first gave it a figure, and every
 // later release of the series counts.
 pub fn Series.nth_release(self, period: Index, nth: Nth) -> Date? {
+  claim every first in 0..@chain.size {
+    if is_first_figure(@chain, first, period) {
+      result == @chain.get(first + nth.value() - 1)?.date
+    }
+  }
+
+  claim result is none or any first in 0..@chain.size { is_first_figure(@chain, first, period) }
+
   first = try @chain.find_where(release => release.change(period) is some(:revised(:published(_))))
   @chain.get(try nth.add_int(first - 1).to_int())?.date
 }
@@ -427,6 +474,44 @@ spec fn latest(chain: [Release], period: Index) -> Entry? {
   revised_by(last, period) else latest(chain[..chain.size - 1], period)
 }
 
+// What stood for a period at the end of a day.
+pub spec fn Series.stood(self, day: Date, period: Index) -> Entry? {
+  stood_after(@chain, day, period)
+}
+
+// It drops each release that's after the day, unread.
+spec fn stood_after(chain: [Release], day: Date, period: Index) -> Entry? {
+  claim result is none or latest(chain, period) is not none
+
+  last = chain.last() else return none
+  if last.date <= day {
+    latest(chain, period)
+  } else {
+    stood_after(chain[..chain.size - 1], day, period)
+  }
+}
+
+// Whether the release at that position is the first to give the period a figure.
+spec fn is_first_figure(chain: [Release], at: Int, period: Index) -> Bool {
+  0 <= at < chain.size
+    and revised_by(chain[at], period) is some(:published(_))
+    and every i in 0..at { revised_by(chain[i], period) is not some(:published(_)) }
+}
+
+// The last pair that's not after the day.
+pub spec fn pair_by(pairs: [Pair], day: Date) -> Pair? {
+  last = pairs.last() else return none
+  if last.released <= day { last } else { pair_by(pairs[..pairs.size - 1], day) }
+}
+
+// Whether it has these two entries, or is none if either of them is.
+pub spec fn is_pair_of(pair: Pair?, earlier: Entry?, later: Entry?) -> Bool {
+  match pair {
+    some(both) => earlier == both.earlier and later == both.later
+    none => earlier is none or later is none
+  }
+}
+
 // What `history` returns.
 pub spec fn Series.events(self, period: Index) -> [Event] { events_of(@chain, period) }
 
@@ -507,6 +592,25 @@ proof fn last_revision_stands(chain: [Release], period: Index, at: Int) {
 
   dates_ascend(chain)
   if at < chain.size - 1 { last_revision_stands(chain[..chain.size - 1], period, at) }
+}
+
+// `at` is the position of the last release up to that day that revised the period, or -1.
+proof fn last_revision_stood(chain: [Release], day: Date, period: Index, at: Int) {
+  require is_in_order(chain), -1 <= at < chain.size
+  require at == -1 or (chain[at].date <= day and revised_by(chain[at], period) is not none)
+  require every i in at + 1..chain.size {
+    chain[i].date > day or revised_by(chain[i], period) is none
+  }
+
+  claim stood_after(chain, day, period)
+    == if at == -1 { none } else { revised_by(chain[at], period) }
+
+  dates_ascend(chain)
+  if chain.last() is some(last) and last.date > day {
+    last_revision_stood(chain[..chain.size - 1], day, period, at)
+  } else {
+    last_revision_stands(chain, period, at)
+  }
 }
 
 proof fn events_tell_all(chain: [Release], period: Index) {
