@@ -90,14 +90,12 @@ pub fn Series.joint_history(self, earlier: Index, later: Index) -> List<Pair> {
     is_pair_of(pair_by(result, day), @stood(day, earlier), @stood(day, later))
   }
 
-  proof dates_ascend(@chain)
   var pairs = List<Pair>(), earlier_entry: Entry? = none, later_entry: Entry? = none
   for at, release in @chain {
     invariant earlier_entry == latest(@chain[..at], earlier)
       and later_entry == latest(@chain[..at], later)
     invariant is_pair_of(pairs.last(), earlier_entry, later_entry)
     invariant every pair in pairs { at > 0 and pair.released <= @chain[at - 1].date }
-    invariant every i in 1..pairs.size { pairs[i - 1].released < pairs[i].released }
     invariant every pair in pairs {
       stood_after(@chain[..at], pair.released, earlier) == pair.earlier
         and stood_after(@chain[..at], pair.released, later) == pair.later
@@ -605,7 +603,6 @@ proof fn last_revision_stood(chain: [Release], day: Date, period: Index, at: Int
   claim stood_after(chain, day, period)
     == if at == -1 { none } else { revised_by(chain[at], period) }
 
-  dates_ascend(chain)
   if chain.last() is some(last) and last.date > day {
     last_revision_stood(chain[..chain.size - 1], day, period, at)
   } else {
