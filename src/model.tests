@@ -573,6 +573,7 @@ test "every option agrees with a plain list of rows" (
   scenarios.run(main.main, autostart: false, files: [("in.csv", csv_of(held))], () => {
     expect run_command("import bank in.csv").exit_code == 0
     check_options("bank --csv", held, Ends { from: none, to: none }, nth)
+    check_options("bank --csv", held, ends, nth)
     check_options(
       "bank --csv --as-of {date_of(day)}",
       held.filter(row => row.day <= day),
