@@ -22,7 +22,8 @@ None.
   its own base.
 - A release is known on its own day. It has no time of day, so two different figures for one period
   on one day are refused.
-- A release may be dated before its period begins, with no warning, so that projections can be stored.
+- A release may be dated before its period begins, with no warning, so that projections can be
+  stored.
 - An index can be on two bases at once only under two names. One period on two bases on one day is
   refused, and a withdrawal covers its period on every base, even if its row names the old one.
 - A base is one four-digit year. For a base such as 1982-84, choose one year and keep to it.

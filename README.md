@@ -21,6 +21,10 @@ Build it with `stet release -o out/vintage`, and then:
     series  base  measure  count   mean  mean_abs  median_abs  largest  largest_in
     GDP           step         2  0.050     0.150       0.150      0.2  2023-Q4
     GDP           total        2  0.050     0.050       0.050      0.1  2023-Q4
+    $ out/vintage show all.bank GDP --nth 1 --from 2023-Q4
+    released    series  period   value  base
+    2024-01-25  GDP     2023-Q4    3.3
+    2024-04-25  GDP     2024-Q1    1.6
     $ out/vintage extract all.bank --as-of 2024-03-01 --out march.bank
     extracted 1 series as of 2024-03-01
     $ out/vintage list march.bank
@@ -28,8 +32,8 @@ Build it with `stet release -o out/vintage`, and then:
     GDP     quarterly  2023-Q3  2023-Q4         2  2024-01-25     2024-02-28
     This databank is as of 2024-03-01.
 
-`list`, `show`, `history` and `revisions` all take `--as-of DATE` and `--csv`. The exit code is 1 if
-a command is refused or fails, and 2 for a wrong command line.
+`list`, `show`, `history` and `revisions` all take `--as-of DATE` and `--csv`, which combine with the
+options below. The exit code is 1 if a command is refused or fails, and 2 for a wrong command line.
 
 ## Releases
 `import` takes CSV files with these five columns, and creates the databank if it's missing.
@@ -117,10 +121,21 @@ These hold of every command that succeeds. That a valid command does succeed is 
 - **A figure's history** has only what releases said, in order of day, and leaves out no change.
   Turning it into the rows of `history`, and leaving out mere repeats, is only tested.
 - **Revisions.** The one function that subtracts figures is only given two on the same base, and the
-  subtraction is exact. A row of `revisions` covers all the steps or totals on its own base, as
-  they're defined above, and no others. Its count, averages and largest are right for those, with
-  the averages rounded to the nearest. That each revision is counted just once and in order of
-  period, and turning digits into a number and back, are only tested.
+  subtraction is exact. A row of `revisions` covers all the steps or totals on its own base and in
+  the range, as they're defined above, and no others. Its count, averages and largest are right for
+  those, with the averages rounded to the nearest. That each revision is counted just once and in
+  order of period, and turning the digits of a figure or a rate into a number and back, are only
+  tested.
+- **A rate** only comes from two figures that stood on the same day, on the same base, neither
+  withdrawn and both above zero. They're of the two periods that its kind names, and it's their exact
+  rate, rounded once with ties to even. Each word is given just when it's the first that applies.
+- **A rate's history** has just the days on which the rate or word first appears or changes. Each of
+  them, and each row of `show --growth`, has the rate or word of what stood on its own day, so no
+  later release affects it. Choosing the rows of `show`, and turning rates into cells, is only tested.
+- **`--nth`.** A period's Nth release is counted from the one that first gave it a figure, through
+  every later one. Its row is made with the digits, rate or word that stood on that day.
+- **A range** keeps just the periods that lie wholly inside it. That `show` prints those, and that a
+  range that ends before it starts is refused, are only tested.
 
 ## What's checked at run time
 Damage to a databank is checked for on every read, by a CRC-32 of the whole file, and by the layout
@@ -129,11 +144,15 @@ proved that reading a databank never skips the checksum, and that looking up a s
 read fails, so it isn't taken for a missing or an empty one.
 
 ## What's only tested
-Besides what's named above: reading the command line, opening the right file, which imports are
-refused, warnings, exit codes, and laying out and printing each report.
+Besides what's named above: reading the command line, passing `--growth`, `--nth` and a range on to
+a report, opening the right file, which imports are refused, warnings, exit codes, and laying out and
+printing each report.
 - Generated imports, into a databank and into an extract, are run through every command. They have
   monthly and quarterly series, with a base and without. The whole of each report's CSV, or its
   refusal, is compared with a plain list of rows.
+- So are `--growth`, `--nth` and ranges, alone and together, on series with gaps, ties and rebasings.
+  And each row of `show` and `history` has to be the same in a databank that has no later release.
 - Simulations check that an import or an extract happens completely or not at all, despite kills,
   power cuts and other runs.
-- Every command is tried on damaged files, and the built program on a large archive.
+- Every command is tried on damaged files, and the built program on a large archive, whose rates are
+  compared with Python's exact fractions.
