@@ -14,6 +14,9 @@ None.
 8. A rate only ever comes from two figures that stood on the same day, on the same base, neither
    withdrawn.
 9. Nothing released after a row's day affects that row of `show` or `history`.
+10. With `--since`, every period asked for that stands differently than it did on that day has a
+    row, and no other has.
+11. Apart from `revision`, each row of `show --since` is just what `show` prints without it.
 
 ## Other rules
 - A release that leaves a period out doesn't withdraw it. The older figure stands until a release
@@ -48,7 +51,12 @@ None.
 - `total` counts a figure's period on the base that it was first published on. One that's too new to
   have been revised counts as 0, and its revisions after a rebasing are only in `step`.
 - 1.5 followed by 1.50 is a change in `history`, but isn't a `step` in `revisions`.
-- No revision is measured from a withdrawn figure to the one that reinstates its period.
+- `history` and `revisions` measure no revision from a withdrawn figure to the one that reinstates
+  its period.
+- `--since` looks only at its two days, so it measures from the figure that stood on DATE even if the
+  period was withdrawn and reinstated in between.
+- With `--since`, a figure that's on another base than it was on DATE has a row, even if its digits
+  are the same, and has no revision.
 - Averages have two more places than the most precise revision in them, and ties round to even.
   `largest` keeps its sign, and is the earliest period's if there's a tie.
 - A rate is worked out exactly and rounded once, to two places, ties to even. Zero has no sign.
@@ -61,7 +69,8 @@ None.
   figure. Like `--as-of`, it shows a figure that stood then, even if it was withdrawn later.
 - A range keeps the periods that lie wholly inside it. A rate may use an earlier one outside it.
 - An extract keeps all the revisions up to its day.
-- An extract remembers its day. It refuses to import a later release, or to answer for a later day.
+- An extract remembers its day. It refuses to import a later release, or to answer for a later day,
+  whether that's given by `--as-of` or by `--since`.
 - `extract` never replaces a file.
 - `import` starts a databank only where there's no file. An empty file is refused.
 - If `import` or `extract` has saved its file but can't print its summary, it gives that on standard
