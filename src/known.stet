@@ -22,6 +22,9 @@ pub fn Known.of(take bank: Databank, day: Date?) -> Known {
 // The day that the databank is for, if it was extracted from another.
 pub fn Known.extracted_as_of(self) -> Date? { @bank.as_of }
 
+// Fails if the databank is an extract for an earlier day than this one.
+pub fn Known.check_knows(self, day: Date) { @bank.check_knows(day) }
+
 // Returns none if the series hadn't been released yet.
 pub fn Known.get(self, name: Name) -> Series? {
   // Whatever the file holds, a series that's given out had been released, and has nothing later.

@@ -49,7 +49,14 @@ data Periods {
 fn Periods.range(self) -> Range { Range { from: @from, to: @to } }
 
 data Show {
-  nth: Nth?,  // print each period as it stood after its Nth release
+  nth: Nth?,     // print each period as it stood after its Nth release
+  since: Date?,  // print only what has changed since the end of this day, and by how much
+} where nth is none or since is none, "--since can't be used with --nth"
+
+fn Show.selection(self) -> reports.Selection {
+  if @nth is some(count) { return :nth(count) }
+  if @since is some(day) { return :changed_since(day) }
+  :standing
 }
 
 data Extract {
@@ -61,7 +68,7 @@ Command is cli.Cli { add as "import" }
 View is cli.Cli { as_of as "--as-of DATE" }
 Rates is cli.Cli { growth as "--growth KIND" }
 Periods is cli.Cli { from as "--from PERIOD", to as "--to PERIOD" }
-Show is cli.Cli { nth as "--nth N" }
+Show is cli.Cli { nth as "--nth N", since as "--since DATE" }
 Extract is cli.Cli { as_of as "--as-of DATE", out as "-o --out FILE" }
 
 data Stop { message: Text }
@@ -83,6 +90,10 @@ claim never uses Console except [cli.read, cli.report, io.with_stdout]
 
 fn main() -> u8 {
   command = cli.read<Command>("vintage") catch e { return cli.report(e) }
+  if is_since_after_as_of(command) {
+    return cli.report(cli.invalid("vintage", "--since is after --as-of"))
+  }
+
   run(command) catch e {
     message = match e {
       Stop(stop) => stop.message
@@ -97,6 +108,12 @@ fn main() -> u8 {
   }
 
   0
+}
+
+// The two days are in different records of options, so no `where` can compare them.
+fn is_since_after_as_of(command: Command) -> Bool {
+  :show(_, _, view, _, _, show) = command else return false
+  show.since is some(since) and view.as_of is some(as_of) and since > as_of
 }
 
 fn bank_of(command: Command) -> read cli.File {
@@ -130,8 +147,8 @@ fn run(command: Command) {
       file.path(),
       view,
       known => match rates.growth {
-        none => reports.figures(known, names, periods.range(), show.nth)
-        some(kind) => reports.growth_rates(known, names, periods.range(), kind, show.nth)
+        none => reports.figures(known, names, periods.range(), show.selection())
+        some(kind) => reports.growth_rates(known, names, periods.range(), kind, show.selection())
       },
     )
     :history(file, name, described, view, rates) => print_report(

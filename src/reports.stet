@@ -1,5 +1,6 @@
 // What each command that reads a databank prints.
 import time { Date }
+import unicode { Align }
 import ./databank { Name }
 import ./figure { Base, Entry }
 import ./growth { Kind }
@@ -39,10 +40,25 @@ pub fn directory(known: Known) -> Sheet {
   report
 }
 
-// The figure that stood for each period, in the end or else after its Nth release, in the columns
-// that an import has. With no names, it's of every series.
-pub fn figures(known: Known, names: [Name], range: Range, nth: Nth?) -> Sheet {
-  var report = Sheet([
+// What `show` prints for each period.
+pub type Selection =
+  // What stood in the end.
+  | standing
+  // What stood after its Nth release.
+  | nth(Nth)
+  // What stood in the end and its revision, unless that stood on this day too.
+  | changed_since(Date)
+
+// The sheet that `show` fills in. An extract can't be compared with a day after its own.
+fn start_show(known: Known, selection: Selection, columns: [(Text, Align)]) -> Sheet {
+  :changed_since(day) = selection else return Sheet(columns)
+  known.check_knows(day)
+  Sheet(columns + [("revision", :right)])
+}
+
+// The selected figures, in the columns that an import has. With no names, it's of every series.
+pub fn figures(known: Known, names: [Name], range: Range, selection: Selection) -> Sheet {
+  var report = start_show(known, selection, [
     ("released", :left),
     ("series", :left),
     ("period", :left),
@@ -51,9 +67,10 @@ pub fn figures(known: Known, names: [Name], range: Range, nth: Nth?) -> Sheet {
   ])
   for_each_series(known, names, (name, stored) => {
     for index in stored.periods_in(range) {
-      report.add(match nth {
-        none => standing_row(name, stored, index)
-        some(count) => nth_row(name, stored, index, count) else continue
+      report.add(match selection {
+        :standing => standing_row(name, stored, index)
+        :nth(count) => nth_row(name, stored, index, count) else continue
+        :changed_since(day) => changed_row(name, stored, index, day) else continue
       })
     }
   })
@@ -90,19 +107,64 @@ fn nth_row(name: Name, stored: Series, index: Index, nth: Nth) -> List<Text>? {
   ["{day}", name, period_text(stored, index), value, base]
 }
 
-// The growth that stood for each period, in the end or else after its Nth release. With no names,
-// it's of every series.
-pub fn growth_rates(known: Known, names: [Name], range: Range, kind: Kind, nth: Nth?) -> Sheet {
-  var report =
-    Sheet([("released", :left), ("series", :left), ("period", :left), ("growth", :right)])
+fn changed_row(name: Name, stored: Series, index: Index, since: Date) -> List<Text>? {
+  now = stored.standing(index) else panic("a release revised that period")
+  previous = stored.entry_on(since, index)
+  if previous == now.entry { return none }
+  standing_row(name, stored, index) + [revision_text(previous, now.entry)]
+}
+
+// The selected rates or words. With no names, it's of every series.
+pub fn growth_rates(
+  known: Known,
+  names: [Name],
+  range: Range,
+  kind: Kind,
+  selection: Selection,
+) -> Sheet {
+  var report = start_show(known, selection, [
+    ("released", :left),
+    ("series", :left),
+    ("period", :left),
+    ("growth", :right),
+  ])
   for_each_series(known, names, (name, stored) => {
     for index in stored.periods_in(range) {
-      event = shown_growth(stored, index, kind, nth) else continue
-      report.add(["{event.released}", name, period_text(stored, index), "{event.growth}"])
+      row = match selection {
+        :standing => growth_row(name, stored, index, kind, none)
+        :nth(count) => growth_row(name, stored, index, kind, count)
+        :changed_since(day) => changed_growth_row(name, stored, index, kind, day)
+      }
+
+      report.add(row else continue)
     }
   })
 
   report
+}
+
+fn growth_row(name: Name, stored: Series, index: Index, kind: Kind, nth: Nth?) -> List<Text>? {
+  growth_cells(name, stored, index, try shown_growth(stored, index, kind, nth))
+}
+
+fn changed_growth_row(
+  name: Name,
+  stored: Series,
+  index: Index,
+  kind: Kind,
+  since: Date,
+) -> List<Text>? {
+  now = try shown_growth(stored, index, kind, none)
+  previous = growth.on_day(stored, index, kind, since)
+
+  // These aren't compared as entries, since that would make all the words alike.
+  if previous == now.growth { return none }
+  revision = revision_text(previous?.as_entry(), now.growth.as_entry())
+  growth_cells(name, stored, index, now) + [revision]
+}
+
+fn growth_cells(name: Name, stored: Series, index: Index, event: growth.Event) -> List<Text> {
+  ["{event.released}", name, period_text(stored, index), "{event.growth}"]
 }
 
 fn shown_growth(stored: Series, index: Index, kind: Kind, nth: Nth?) -> growth.Event? {
