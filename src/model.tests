@@ -583,6 +583,104 @@ test "every option agrees with a plain list of rows" (
   })
 }
 
+fn changed_figures_of(rows: [Row], ends: Ends, since: Day) -> Text {
+  var printed = "released,series,period,value,base,revision\n"
+  for row in standing(rows).filter(row => ends.keep(row.period)) {
+    var revision: Difference? = none
+    if stood_on(rows, row.name, row.period, since) is some(earlier) {
+      if earlier.digits == row.digits and earlier.base == row.base { continue }
+      revision = difference(earlier, row)
+    }
+
+    printed.add("{row.line().trim_end()},{revision?.digits() else ""}\n")
+  }
+
+  printed
+}
+
+fn changed_rates_of(rows: [Row], growth: Str, ends: Ends, since: Day) -> Text {
+  var printed = "released,series,period,growth,revision\n"
+  for Row { name, period, .. } in standing(rows).filter(row => ends.keep(row.period)) {
+    rate = rate_changes(rows, name, period, growth).last() else continue
+    var revision: Difference? = none
+    if rate_on(rows, name, period, growth, since) is some(earlier) {
+      if earlier.printed == rate.printed { continue }
+      revision = rate_difference(period, earlier, rate)
+    }
+
+    printed.add("{date_of(rate.day)},{name},{period},{rate.printed},{revision?.digits() else ""}\n")
+  }
+
+  printed
+}
+
+// `source` names the file, any series, and the day that these rows were known by.
+fn check_since(source: Str, rows: [Row], ends: Ends, since: Day) {
+  command = "show {source}{ends.options()} --since {date_of(since)} --csv"
+  if ends.last_month() < ends.first_month() {
+    expect run_command(command).exit_code == 2
+    return
+  }
+
+  expect run_command(command) == printing(changed_figures_of(rows, ends, since))
+  for growth in growth_kinds {
+    expect run_command("{command} --growth {growth}")
+      == printing(changed_rates_of(rows, growth, ends, since))
+  }
+}
+
+test "--since agrees with a plain list of rows" (
+  kinds: [Kind; 2],
+  busy: [Listing; 24],
+  sparse: [Listing; 7],
+  ends: Ends,
+  day: Day,
+) with scenarios {
+  set_time_limit(120s)
+  held = rows_of("A", kinds[0], busy) + rows_of("B", kinds[1], sparse)
+  known = held.filter(row => row.day <= day)
+  open = Ends { from: none, to: none }
+  scenarios.run(main.main, autostart: false, files: [("in.csv", csv_of(held))], () => {
+    expect run_command("import bank in.csv").exit_code == 0
+    expect run_command("extract bank --as-of {date_of(day)} -o extract").exit_code == 0
+    for since in 1..=6 {
+      check_since("bank", held, open, since)
+      check_since("bank A", held.filter(row => row.name == "A"), ends, since)
+    }
+
+    for since in 1..=day {
+      check_since("bank --as-of {date_of(day)}", known, open, since)
+      check_since("extract", known, ends, since)
+    }
+  })
+}
+
+// This is what people did by hand, so it doesn't share the model's reading of the rules.
+test "--since has just the rows that differ between two runs of show" (
+  kind: Kind,
+  listings: [Listing; 24],
+  since: Day,
+) with scenarios {
+  set_time_limit(120s)
+  held = rows_of("A", kind, listings)
+  scenarios.run(main.main, autostart: false, files: [("in.csv", csv_of(held))], () => {
+    expect run_command("import bank in.csv").exit_code == 0
+    for growth in ["", " --growth period", " --growth year", " --growth annualized"] {
+      show = "show bank --csv{growth}"
+      earlier = printed_rows("{show} --as-of {date_of(since)}")
+      changed = printed_rows(show).filter(row => earlier.all(other => other[10..] != row[10..]))
+      expect printed_rows("{show} --since {date_of(since)}").map(row => copy row.cut_last(',').0)
+        == changed
+    }
+  })
+}
+
+fn printed_rows(command: Str) -> List<Text> {
+  outcome = run_command(command)
+  expect outcome.exit_code == 0
+  outcome.stdout.lines()[1..].map(line => copy line)
+}
+
 // This one uses no model, so it doesn't share a model's reading of the rules.
 test "a row is the same in a databank that has nothing released after its day" (
   kind: Kind,
@@ -603,6 +701,11 @@ test "a row is the same in a databank that has nothing released after its day" (
       expect rows_by(day, "show early{growth}").has_all(rows_by(day, "show all{growth}"))
       expect rows_by(day, "show early --nth {nth}{growth}")
         == rows_by(day, "show all --nth {nth}{growth}")
+      for since in 1..=day {
+        options = "--since {date_of(since)}{growth}"
+        expect rows_by(day, "show early {options}").has_all(rows_by(day, "show all {options}"))
+      }
+
       for period in periods_of(held) {
         expect rows_by(day, "history early A {period}{growth}")
           == rows_by(day, "history all A {period}{growth}")
