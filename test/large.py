@@ -3,9 +3,11 @@
 import os
 import random
 import subprocess
+from decimal import Decimal
 from fractions import Fraction
 
 HEADER = "released,series,period,value,base\n"
+WORDS = {"withdrawn", "break", "undefined"}
 
 
 def vintage(*arguments):
@@ -34,6 +36,18 @@ def rate(earlier, later, power):
     """A growth rate by Python's own exact arithmetic, whose `round` takes a tie to even."""
     hundredths = round(10_000 * ((Fraction(later) / Fraction(earlier)) ** power - 1))
     return f"{'-' if hundredths < 0 else ''}{abs(hundredths) // 100}.{abs(hundredths) % 100:02}"
+
+
+def check_since(bank, day, *options):
+    """Compares --since with two runs of `show`, and Python's own decimal subtraction."""
+    earlier = {row[:2]: row for row in shown(bank, "--as-of", day, *options)}
+    expected = []
+    for row in shown(bank, *options):
+        old = earlier.get(row[:2])
+        if old != row:
+            has_revision = old and old[3:] == row[3:] and not {old[2], row[2]} & WORDS
+            expected.append((*row, f"{Decimal(row[2]) - Decimal(old[2]):f}" if has_revision else ""))
+    assert expected and shown(bank, "--since", day, *options) == expected, (bank, day, options)
 
 
 def vintages(name):
@@ -76,6 +90,11 @@ def check_archive():
             ], (kind, options)
         assert len(vintage("revisions", "archive", "--growth", kind).splitlines()) == 1 + 4 * 2
 
+    # The last rebasing falls between these days.
+    for day in ["2019-12-15", "2020-01-15"]:
+        check_since("archive", day)
+        check_since("archive", day, "--growth", "annualized")
+
 
 def check_every_period():
     """All the months that there are, in as many runs as possible."""
@@ -92,6 +111,8 @@ def check_every_period():
         ("A", month(i), "0.00" if i % 2 else "withdrawn") for i in months[12:]
     ]
     assert "A,,total,59994,0.0000," in vintage("revisions", "wide", "--growth", "year", "--csv")
+    check_since("wide", "2024-01-01")
+    check_since("wide", "2024-01-01", "--growth", "year")
 
 
 def check_long_chain():
@@ -106,12 +127,19 @@ def check_long_chain():
     assert len(history.splitlines()) == 1 + len(days)
     assert "A,,step,49998,100.0000," in vintage("revisions", "deep", "--growth", "period", "--csv")
     assert shown("deep", "--nth", "50000", "--growth", "period") == [("A", "1999-Q4", "4999800.00")]
+    check_since("deep", days[1])
+    check_since("deep", days[1], "--growth", "period")
 
 
 def check_long_figures():
     earlier, later = "7." + "3" * 4000, "9" * 300 + "." + "1" * 3000
     import_rows("long", [("2024-03-01", "A", month(i), v, "") for i, v in enumerate([earlier, later])])
     assert shown("long", "--growth", "annualized") == [("A", month(1), rate(earlier, later, 12))]
+
+    import_rows("long", [("2024-03-02", "A", month(0), earlier + "1", "")])
+    assert shown("long", "--since", "2024-03-01") == [
+        ("A", month(0), earlier + "1", "", "0." + "0" * 4000 + "1")
+    ]
 
 
 random.seed(1)
