@@ -51,6 +51,11 @@ pub type Selection =
 
 // The sheet that `show` fills in. An extract can't be compared with a day after its own.
 fn start_show(known: Known, selection: Selection, columns: [(Text, Align)]) -> Sheet {
+  claim fails
+    == (selection is :changed_since(since)
+      and known.extracted_as_of() is some(last)
+      and since > last)
+
   :changed_since(day) = selection else return Sheet(columns)
   known.check_knows(day)
   Sheet(columns + [("revision", :right)])
@@ -108,6 +113,16 @@ fn nth_row(name: Name, stored: Series, index: Index, nth: Nth) -> List<Text>? {
 }
 
 fn changed_row(name: Name, stored: Series, index: Index, since: Date) -> List<Text>? {
+  // There's a row just when the period stands differently. It's the usual one, with a revision.
+  spec stood = stored.stood(since, index)
+  claim (result is none) == (stood == stored.standing(index)?.entry)
+  claim if result is some(row) and stored.standing(index) is some(event) {
+    row == standing_row(name, stored, index) + [revision_text(stood, event.entry)]
+  }
+
+  // What was already known on that day is never reported as a change.
+  claim if result is not none and stored.standing(index) is some(event) { event.released > since }
+
   now = stored.standing(index) else panic("a release revised that period")
   previous = stored.entry_on(since, index)
   if previous == now.entry { return none }
@@ -154,6 +169,24 @@ fn changed_growth_row(
   kind: Kind,
   since: Date,
 ) -> List<Text>? {
+  // There's a row just when the rate or word is another. It's the usual one, with a revision.
+  spec stood = growth.on_day(stored, index, kind, since)
+  spec latest = growth.history(stored, index, kind).last()
+  claim (result is none) == (stood == latest?.growth)
+  claim if result is some(row) {
+    growth_row(name, stored, index, kind, none) is some(usual)
+      and latest is some(event)
+      and row == usual + [revision_text(stood?.as_entry(), event.growth.as_entry())]
+  }
+
+  // What was already known on that day is never reported as a change.
+  claim if result is not none and latest is some(event) { event.released > since }
+
+  // No revision is measured to or from a word.
+  claim if result is some(row) and row[4] != "" {
+    stood is some(:rate(_)) and latest?.growth is some(:rate(_))
+  }
+
   now = try shown_growth(stored, index, kind, none)
   previous = growth.on_day(stored, index, kind, since)
 
@@ -236,6 +269,13 @@ pub fn growth_history(known: Known, name: Name, described: Period, kind: Kind) -
 }
 
 fn revision_text(previous: Entry?, entry: Entry) -> Text {
+  // It's empty unless both are figures on one base, and then it's the later less the earlier.
+  claim if previous is some(:published(from)) and entry is :published(to) and from.base == to.base {
+    figure.revision(:published(from), entry) is some(amount) and result == "{amount}"
+  } else {
+    result == ""
+  }
+
   earlier = previous else return ""
   figure.revision(earlier, entry).map(amount => "{amount}") else ""
 }

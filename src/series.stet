@@ -139,6 +139,11 @@ pub fn Series.standing(self, period: Index) -> Event? {
     }
   }
 
+  // It has stood ever since its day.
+  claim every day: Date {
+    if result is some(event) and event.released <= day { @stood(day, period) == event.entry }
+  }
+
   at = @chain.find_last_where(release => event_in(release, period) is not none)
   proof last_revision_stands(@chain, period, at else -1)
   event_in(@chain[try at], period)
@@ -585,6 +590,12 @@ proof fn last_revision_stands(chain: [Release], period: Index, at: Int) {
   claim every day: Date {
     if stated(chain, day, period) is some(entry) {
       at >= 0 and (day < chain[at].date or latest(chain, period) == entry)
+    }
+  }
+
+  claim every day: Date {
+    if at >= 0 and chain[at].date <= day {
+      stood_after(chain, day, period) == latest(chain, period)
     }
   }
 
