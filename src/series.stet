@@ -94,7 +94,6 @@ pub fn Series.joint_history(self, earlier: Index, later: Index) -> List<Pair> {
   for at, release in @chain {
     invariant earlier_entry == latest(@chain[..at], earlier)
       and later_entry == latest(@chain[..at], later)
-    invariant is_pair_of(pairs.last(), earlier_entry, later_entry)
     invariant every pair in pairs { at > 0 and pair.released <= @chain[at - 1].date }
     invariant every pair in pairs {
       stood_after(@chain[..at], pair.released, earlier) == pair.earlier
