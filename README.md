@@ -91,6 +91,29 @@ back history, though those figures may have been revised many times before. Use 
 them out. And a release with no rows can't be counted, so if a release changed nothing, import at
 least one row that it repeated.
 
+## What has changed since a day
+`show --since DATE` compares what stands now, or on the `--as-of` day, with what stood at the end of
+DATE.
+
+    $ out/vintage show all.bank --since 2024-04-20
+    released    series  period       value  base  revision
+    2024-06-12  CPI     2024-03      109.3  2020
+    2024-04-25  GDP     2023-Q3  withdrawn
+    2024-04-25  GDP     2023-Q4        3.4             0.2
+    2024-04-25  GDP     2024-Q1        1.6
+
+It prints only the rows that are new, or that differ in anything but `released`. So a figure that was
+revised and then put back has no row, and 4.0 followed by 4.00 has one. A series that was first
+released after DATE is all new.
+
+`revision` is the value now less the value on DATE, exact, with the places of the more precise of the
+two. It's empty for a period that's new, is withdrawn on either day, or has moved to another base, as
+CPI has above. With `--growth`, the printed rates or words are compared, and there's a revision if
+both are rates, even across a rebasing.
+
+It combines with named series and a range. A DATE after the `--as-of` day, or `--since` with `--nth`,
+is a wrong command line. An extract refuses a DATE after its own day.
+
 ## Ranges of periods
 `show` and `revisions` take `--from PERIOD` and `--to PERIOD`, together or alone. Each may be a month
 or a quarter, whatever the series' frequency. They keep the periods that lie wholly between the start
@@ -134,6 +157,12 @@ These hold of every command that succeeds. That a valid command does succeed is 
   later release affects it. Choosing the rows of `show`, and turning rates into cells, is only tested.
 - **`--nth`.** A period's Nth release is counted from the one that first gave it a figure, through
   every later one. Its row is made with the digits, rate or word that stood on that day.
+- **`--since`.** A row is made for a period just when its figure, base, rate or word differs from what
+  stood on DATE, and it's always of a change released after DATE. It's the row that's made without
+  `--since`, and one more cell. That's empty unless both are figures on one base or both are rates,
+  and for such figures it's their difference, as under Revisions. An extract refuses a later DATE
+  than its own day. Going through the series and periods that were asked for, and adding their rows
+  to the report, is only tested.
 - **A range** keeps just the periods that lie wholly inside it. That `show` prints those, and that a
   range that ends before it starts is refused, are only tested.
 
@@ -144,14 +173,16 @@ proved that reading a databank never skips the checksum, and that looking up a s
 read fails, so it isn't taken for a missing or an empty one.
 
 ## What's only tested
-Besides what's named above: reading the command line, passing `--growth`, `--nth` and a range on to
-a report, opening the right file, which imports are refused, warnings, exit codes, and laying out and
-printing each report.
+Besides what's named above: reading the command line, passing `--growth`, `--nth`, `--since` and a
+range on to a report, opening the right file, which imports are refused, warnings, exit codes, and
+laying out and printing each report.
 - Generated imports, into a databank and into an extract, are run through every command. They have
   monthly and quarterly series, with a base and without. The whole of each report's CSV, or its
   refusal, is compared with a plain list of rows.
-- So are `--growth`, `--nth` and ranges, alone and together, on series with gaps, ties and rebasings.
-  And each row of `show` and `history` has to be the same in a databank that has no later release.
+- So are `--growth`, `--nth`, `--since` and ranges, alone and together, on series with gaps, ties and
+  rebasings. And each row of `show` and `history` has to be the same in a databank that has no later
+  release.
+- `--since` is also compared with two runs of `show`, on generated series and on the large archive.
 - Simulations check that an import or an extract happens completely or not at all, despite kills,
   power cuts and other runs.
 - Every command is tried on damaged files, and the built program on a large archive, whose rates are
