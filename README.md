@@ -125,46 +125,49 @@ been revised when it was first stored, and the newest periods haven't been revis
 the averages toward 0.
 
 ## What's proved
-These hold of every command that succeeds. That a valid command does succeed is only tested.
-- **Importing.** Each row that's read from a file is stored in its own series, for its own day and
-  period, with its digits and base or its withdrawal just as written, whatever the order of the
-  imports. Nothing else is added, no stored figure is altered, and every other series is left alone,
-  byte for byte. No row is stored under a name that looks just like another series'. An extract
-  takes no row that was released after its day. The databank is saved once, after every file has
-  been read, and reads back as it was written.
-  Splitting the CSV into cells, reading a date, a period or a year, which names look alike, and
-  passing the rows of the files that were named on to the save are only tested.
-- **Extracting.** `extract` writes nothing that was released after its day, not even a series' name,
-  and leaves out nothing that was released by then.
-- **`--as-of`.** A report is given no release from after that day, and no name of a later series.
-  Each series that it's given has all that was released by then.
+The proofs are about commands that succeed. Three jobs that these rules share are only tested:
+- **Reading the input:** the command line, splitting CSV into cells, reading dates, periods and
+  years, and passing the right files, rows and options on to the proved code.
+- **Turning digits into numbers,** and back again. The arithmetic in between is proved.
+- **Putting a report together:** going through the series and periods that were asked for, filling
+  in each row's cells, and printing. So no report is proved to have all of its rows, or only the
+  right ones.
+
+These are the rules:
+- **Importing.** Each row is stored under its own series, day and period, with its digits and base
+  or its withdrawal just as written, whatever the order of the imports. No other figure is added, no
+  stored one is altered, and other series are left alone. The databank is saved once, after every
+  file has been read, and reads back as it was written.
+- **Names.** An import is refused if a name differs from another only by invisible characters,
+  spacing or how an accent is encoded. The refusal is proved, and spotting such names is only
+  tested. Other lookalikes aren't caught: a Cyrillic А for a Latin A, or a no-break hyphen for a
+  plain one, starts another series.
+- **An extract** has everything that was released by its day, and nothing later, not even a series'
+  name. No later release can be imported into it, and no report on it accepts a later `--as-of` day.
+- **`--as-of`.** A report sees no release from after that day, and no name of a later series. Each
+  series that it sees has all that was released by then.
 - **What stands** for a period is what the newest release that lists it said, so a figure from
-  before a withdrawal never stands. A row of `show` is made with just those digits, or the word
-  `withdrawn`. Choosing the rows, and filling in their other cells, is only tested.
+  before a withdrawal never stands. A row of `show` has just those digits, or the word `withdrawn`.
 - **A figure's history** has only what releases said, in order of day, and leaves out no change.
-  Turning it into the rows of `history`, and leaving out mere repeats, is only tested.
-- **Revisions.** The one function that subtracts figures is only given two on the same base, and the
-  subtraction is exact. A row of `revisions` covers all the steps or totals on its own base and in
-  the range, as they're defined above, and no others. Its count, averages and largest are right for
-  those, with the averages rounded to the nearest. That each revision is counted just once and in
-  order of period, and turning the digits of a figure or a rate into a number and back, are only
-  tested.
-- **A rate** only comes from two figures that stood on the same day, on the same base, neither
-  withdrawn and both above zero. They're of the two periods that its kind names, and it's their exact
-  rate, rounded once with ties to even. Each word is given just when it's the first that applies.
-- **A rate's history** has just the days on which the rate or word first appears or changes. Each of
-  them, and each row of `show --growth`, has the rate or word of what stood on its own day, so no
-  later release affects it. Choosing the rows of `show`, and turning rates into cells, is only tested.
-- **`--nth`.** A period's Nth release is counted from the one that first gave it a figure, through
-  every later one. Its row is made with the digits, rate or word that stood on that day.
-- **`--since`.** A row is made for a period just when its figure, base, rate or word differs from what
-  stood on DATE, and it's always of a change released after DATE. It's the row that's made without
-  `--since`, and one more cell. That's empty unless both are figures on one base or both are rates,
-  and for such figures it's their difference, as under Revisions. An extract refuses a later DATE
-  than its own day. Going through the series and periods that were asked for, and adding their rows
-  to the report, is only tested.
-- **A range** keeps just the periods that lie wholly inside it. That `show` prints those, and that a
-  range that ends before it starts is refused, are only tested.
+  That it leaves out mere repeats is only tested.
+- **A revision** is the exact difference of two figures on the same base. Figures on different bases
+  are never subtracted.
+- **A row of `revisions`** covers all the steps or totals that are on its base and in the range, and
+  no others. Its count, averages and largest are worked out correctly from them. That none is
+  counted twice, and that a tie for largest goes to the earliest period, are only tested.
+- **A rate** comes from the two periods that its kind names, as they stood on the same day. Both are
+  on the same base and above zero, and neither is withdrawn. It's exact until it's rounded once,
+  with ties to even. A word replaces it just when that word is the first that applies.
+- **A rate's history** has just the days on which the rate or word first appears or changes. The
+  rate or word for a day comes from what stood on that day, so no later release affects it.
+- **`--nth`** counts from the release that first gave the period a figure, through every later one.
+  It gives the figure, rate or word that stood on the day of the Nth.
+- **`--since`** counts a period as changed just when its figure, base, rate or word differs from
+  what stood on DATE, and that change was always released after DATE. The row is the usual one plus
+  `revision`, which is empty unless both are figures on one base, or both are rates. For figures,
+  it's the later less the earlier. The size of a rate's revision relies on tests. So does an
+  extract's refusal of a DATE after its own day: the check is proved, but not that `show` makes it.
+- **A range** keeps just the periods that lie wholly inside it.
 
 ## What's checked at run time
 Damage to a databank is checked for on every read, by a CRC-32 of the whole file, and by the layout
@@ -173,9 +176,8 @@ proved that reading a databank never skips the checksum, and that looking up a s
 read fails, so it isn't taken for a missing or an empty one.
 
 ## What's only tested
-Besides what's named above: reading the command line, passing `--growth`, `--nth`, `--since` and a
-range on to a report, opening the right file, which imports are refused, warnings, exit codes, and
-laying out and printing each report.
+Besides what's named above: that a valid command succeeds, the other refusals, warnings and exit
+codes. The tests include these:
 - Generated imports, into a databank and into an extract, are run through every command. They have
   monthly and quarterly series, with a base and without. The whole of each report's CSV, or its
   refusal, is compared with a plain list of rows.
