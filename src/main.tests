@@ -699,6 +699,21 @@ test "a refused import stores none of its files" with scenarios {
   })
 }
 
+test "ditto marks that would swallow a withdrawal are refused" with scenarios {
+  rows: List<Text> = [
+    "released,series,period,value,base,note\n",
+    "2024-01-25,GDP,2023-Q3,4.9,,provisional\n",
+    "2024-01-25,GDP,2023-Q4,3.3,,\"\n",
+    "2024-02-28,GDP,2023-Q4,withdrawn,,\"\n",
+  ]
+  with_bank(() => {
+    write_file("ditto.csv", rows.join(""))
+    expect run_command("import all.bank jobs.csv ditto.csv")
+      == refused("ditto.csv: line 3: a quote begins a cell that spans lines")
+    expect read_file_bytes("all.bank") is none
+  })
+}
+
 test "a file that's missing, damaged or no databank is refused and left alone" with scenarios {
   with_bank(() => {
     expect run_command("list nothing") == refused("nothing: no such file or folder")
