@@ -61,3 +61,57 @@ test "a row may be repeated, but not contradicted" {
   expect refusal("{first}2024-05-25,GDP,2024-03,1.0,\n")
     == "line 3: GDP is quarterly, so it has no period 2024-03"
 }
+
+table Note    | written: Str {
+  empty       | ""
+  plain       | "provisional"
+  quoted      | "\"a, b\""
+  quoted_mark | "\"\"\"\""
+  quoted_cr   | "\"a\rb\""
+}
+
+// None of these is a whole cell, but two on different lines may pass for one.
+table Stray    | written: Str {
+  ditto        | "\""
+  opening      | "\"see"
+  closing      | "below\""
+  ends_in_pair | "\"a\"\""
+}
+
+// A line has a note at each end, in columns that are ignored. The first line is the heading.
+data Line { notes: [Note; 2], follows_blank: Bool, ends_in_crlf: Bool }
+type LineIndex = Int where 0 <= it < 4
+
+// A stray quote in place of one of a line's notes.
+data Slip { stray: Stray, is_last: Bool }
+
+fn names_line(message: Str, line: Int) -> Bool {
+  message.starts_with("line {line}: ") or message.contains(", on line {line}")
+}
+
+test "each line is a row of its own, or the first that can't be one is refused" (
+  lines: [Line; 4],
+  slips: Map<LineIndex, Slip>,
+) {
+  var text = "", without_notes = "", first_bad: Int? = none
+  for i, line in lines {
+    ending = if line.ends_in_crlf { "\r\n" } else { "\n" }
+    if line.follows_blank { text.add(ending) }
+    var notes = line.notes.map(note => note.written)
+    if i == 0 and notes[0] == notes[1] { notes[0] = "source" }  // Two columns can't have one name.
+    if slips.get(i) is some(slip) {
+      notes[Int(slip.is_last)] = slip.stray.written
+      if first_bad is none { first_bad = text.count("\n") + 1 }
+    }
+
+    cells = if i == 0 { "{header.trim()}" } else { "2024-04-25,GDP,2023-Q{i},withdrawn," }
+    text.add("{notes[0]},{cells},{notes[1]}{ending}")
+    without_notes.add("{cells}\n")
+  }
+
+  if first_bad is some(number) {
+    expect names_line(refusal(text), number)
+  } else {
+    expect batch_of(text) == batch_of(without_notes) and batch_of(text).rows == lines.size - 1
+  }
+}
