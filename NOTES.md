@@ -17,6 +17,8 @@ None.
 10. With `--since`, every period asked for that stands differently than it did on that day has a
     row, and no other has.
 11. Apart from `revision`, each row of `show --since` is just what `show` prints without it.
+12. An import that succeeds has taken each line after the heading, other than a blank one, as a row
+    of its own.
 
 ## Other rules
 - A release that leaves a period out doesn't withdraw it. The older figure stands until a release
@@ -39,6 +41,7 @@ None.
 - A value may have a sign and any number of digits, with a point for its decimal mark. Exponents,
   thousands separators and empty values are refused. Columns beyond the five are ignored, but a file
   with two columns of one name is refused.
+- A line ends in LF or CR LF. A CR alone doesn't end one, and is refused unless it's inside quotes.
 - Importing a row again changes nothing, and more periods can be added to a stored release. No
   command removes a release, so after a wrong import, build a new databank from the corrected files.
 - A withdrawal with no earlier figure is stored with a warning, since that figure may be imported

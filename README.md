@@ -52,6 +52,9 @@ full vintages each) made a 5 MB databank in 9 seconds. An import holds its rows 
 160 bytes each, so give it an archive of that size a part at a time. The file's layout is at the top
 of src/databank.stet.
 
+Each row has a line of its own. A cell may be quoted, but a file is refused if one spans lines, even
+in the heading or in a column that's ignored. So write a ditto mark as `""""`.
+
 ## Typical revisions
 `revisions` has up to two rows for each base of a series, in the series' own units.
 - `step` covers each change of a figure's value, from the figure just before it.

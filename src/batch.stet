@@ -54,12 +54,35 @@ pub fn Batch.add_file(edit self, text: Str) {
     }
   }
 
+  check_no_cell_spans_lines(text)
   var reader = csv.named_reader(text, ',')
   if columns.first_where(column => not reader.names.has(column)) is some(missing) {
     fail BadRow { line: reader.line, reason: "there's no column called {missing}" }
   }
 
   while reader.next() { @add_row(read_row(reader), reader.line) }
+}
+
+// CSV allows such a cell, but then two stray quotes, such as ditto marks, swallow the rows between
+// them. This comes before the rows are read, since the reader may blame the second quote's line.
+fn check_no_cell_spans_lines(text: Str) {
+  last_quote = text.find_last('"') else return
+  var rest = text[..last_quote], line = 1
+  while rest.cut('\n') is (first, some(later)) {
+    // A line of whole cells has its quotes in pairs.
+    if first.count("\"") % 2 == 1 {
+      if not ends_inside_quotes(first) { return }  // The reader refuses a misplaced quote.
+      fail BadRow { line, reason: "a quote begins a cell that spans lines" }
+    }
+
+    rest = later
+    line += 1
+  }
+}
+
+fn ends_inside_quotes(line: Str) -> Bool {
+  _ = csv.rows(line, ',') catch e { return e.kind is :unclosed_quote }
+  false
 }
 
 fn Batch.add_row(edit self, row: Row, line: Int) {

@@ -62,6 +62,26 @@ test "a row may be repeated, but not contradicted" {
     == "line 3: GDP is quarterly, so it has no period 2024-03"
 }
 
+test "a cell that spans lines is refused where it begins, whatever follows it" {
+  (noted, row) = ("{header.trim()},note\n", "2024-04-25,GDP,2024-Q1,1.0,,")
+  (text, line) = each(
+    ("\u{feff}\"a\nb\",{header}", 1),
+    ("{header.trim()},\"\n{row}\"", 1),
+    ("{noted}{row}\"a, b\"\r\n\r\n{row}\"\r\n\"\r\n", 4),
+    ("{noted}{row}\"\n{row}\n{row}\"a, b\"\n", 2),
+    ("{noted}{row}\"a\"\"\n{row}below\"\n", 2),
+    ("{noted}{row}\"\n{row}\"\n{row}\"\n", 2),
+    ("{header}2024-04-25,\"G\nDP\",2024-Q1,1.0,\n", 2),
+  )
+  expect refusal(text) == "line {line}: a quote begins a cell that spans lines"
+}
+
+test "a quote that's never closed, or that begins no cell, is refused as such" {
+  (noted, row) = ("{header.trim()},note\n", "2024-04-25,GDP,2024-Q1,1.0,,")
+  expect refusal("{noted}{row}\"\n{row}\n") == "a quote isn't closed, on line 2"
+  expect batch_of("{noted}{row}5\"\n{row}3\"\n") fails csv.ParseError { line: 2, kind: :bare_quote }
+}
+
 table Note    | written: Str {
   empty       | ""
   plain       | "provisional"
