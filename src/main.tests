@@ -714,6 +714,23 @@ test "ditto marks that would swallow a withdrawal are refused" with scenarios {
   })
 }
 
+test "a file that's cut inside its last value or name is refused" with scenarios {
+  (heading, rows) = each(
+    (
+      "released,series,period,base,value",
+      "2024-01-11,CPI,2023-11,2015,101.2\n2024-01-11,CPI,2023-12,2015,10",
+    ),
+    ("released,period,value,base,series", "\n2024-02-13,2024-01,101.9,2015,CP"),
+  )
+  with_bank(() => {
+    before = read_file_bytes("bank")
+    write_file("cut.csv", "{heading}\n{rows}")
+    expect run_command("import bank jobs.csv cut.csv")
+      == refused("cut.csv: line 3: the file may be cut short, or else needs a line ending")
+    expect read_file_bytes("bank") == before
+  })
+}
+
 test "a file that's missing, damaged or no databank is refused and left alone" with scenarios {
   with_bank(() => {
     expect run_command("list nothing") == refused("nothing: no such file or folder")
