@@ -135,3 +135,50 @@ test "each line is a row of its own, or the first that can't be one is refused" 
     expect batch_of(text) == batch_of(without_notes) and batch_of(text).rows == lines.size - 1
   }
 }
+
+// Each column has its name and two cells. A cut can leave a shorter name, number, day or month.
+const sample_columns: List<List<Text>> = [
+  ["released", "2024-01-11", "2024-02-13"],
+  ["series", "CPI", "\"CPI \"\"core\"\"\""],
+  ["period", "2023-11", "2023-12"],
+  ["value", "101.25", "\"-10.50\""],
+  ["base", "2015", "2020"],
+  ["note", "provisional", "\"a, b\""],
+]
+
+// The sample, with its columns rotated so that the one at `last` comes last.
+fn sample_file(last: Int, ending: Str) -> Text {
+  rotated = sample_columns[last + 1..] + sample_columns[..last + 1]
+  List.filled_by(3, row => rotated.map(column => column[row]).join(",") + ending).join("")
+}
+
+// The batch's rows, in the order that they were read.
+fn figures_in(batch: Batch, with_bases: Bool) -> List<Text> {
+  var figures = List<Text>()
+  for name, offer in batch.offers {
+    for released, edition in offer.editions {
+      for index, entry in edition {
+        :published(Figure { digits, .. }) = entry else panic("the sample has no withdrawal")
+        figures.push("{name} {released} {index} {if with_bases { "{entry}" } else { digits }}")
+      }
+    }
+  }
+
+  figures
+}
+
+test "wherever a file is cut, it's refused or gives only the whole file's figures" {
+  text = sample_file(each(0..sample_columns.size), each("\n", "\r\n"))
+  for size in 0..=text.size {
+    kept = text[..size]
+    batch = batch_of(kept) catch _ {
+      expect not kept.ends_with("\n")
+      continue
+    }
+
+    with_bases = not kept.ends_with(",")  // A cut just before a base looks like an empty one.
+    figures = figures_in(batch, with_bases)
+    expect figures == figures_in(batch_of(text), with_bases)[..figures.size]
+    expect figures.size >= kept.count("\n") - 1
+  }
+}
