@@ -19,6 +19,8 @@ None.
 11. Apart from `revision`, each row of `show --since` is just what `show` prints without it.
 12. An import that succeeds has taken each line after the heading, other than a blank one, as a row
     of its own.
+13. Wherever a file is cut short, importing it never stores digits or a name that the whole file
+    didn't have.
 
 ## Other rules
 - A release that leaves a period out doesn't withdraw it. The older figure stands until a release
@@ -42,6 +44,7 @@ None.
   thousands separators and empty values are refused. Columns beyond the five are ignored, but a file
   with two columns of one name is refused.
 - A line ends in LF or CR LF. A CR alone doesn't end one, and is refused unless it's inside quotes.
+- A heading with no rows after it needs no line ending, whatever its last column is.
 - Importing a row again changes nothing, and more periods can be added to a stored release. No
   command removes a release, so after a wrong import, build a new databank from the corrected files.
 - A withdrawal with no earlier figure is stored with a warning, since that figure may be imported

@@ -55,6 +55,11 @@ of src/databank.stet.
 Each row has a line of its own. A cell may be quoted, but a file is refused if one spans lines, even
 in the heading or in a column that's ignored. So write a ditto mark as `""""`.
 
+If the last column is `value` or `series`, the last row needs a line ending. Without one the file is
+refused, since it may have been cut short, as from `101.5` to `10`. **Not every cut can be seen:** a
+file that's cut between rows, or just before a last cell that may be empty, such as `base`, can look
+whole. So can one that's cut inside a last column that's ignored.
+
 ## Typical revisions
 `revisions` has up to two rows for each base of a series, in the series' own units.
 - `step` covers each change of a figure's value, from the figure just before it.

@@ -60,6 +60,7 @@ pub fn Batch.add_file(edit self, text: Str) {
     fail BadRow { line: reader.line, reason: "there's no column called {missing}" }
   }
 
+  check_not_cut_short(text, reader)
   while reader.next() { @add_row(read_row(reader), reader.line) }
 }
 
@@ -83,6 +84,19 @@ fn check_no_cell_spans_lines(text: Str) {
 fn ends_inside_quotes(line: Str) -> Bool {
   _ = csv.rows(line, ',') catch e { return e.kind is :unclosed_quote }
   false
+}
+
+// Part of a value or a name can pass for a whole one, so only a line ending shows that it's all
+// there. Part of a date, a period or a year can't be read.
+fn check_not_cut_short(text: Str, heading: csv.Reader) {
+  if text.ends_with("\n") or heading.names.last() is not some("value" | "series") { return }
+  last_line = text.count("\n") + 1
+  if last_line > heading.line {
+    fail BadRow {
+      line: last_line,
+      reason: "the file may be cut short, or else needs a line ending",
+    }
+  }
 }
 
 fn Batch.add_row(edit self, row: Row, line: Int) {

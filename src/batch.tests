@@ -182,3 +182,22 @@ test "wherever a file is cut, it's refused or gives only the whole file's figure
     expect figures.size >= kept.count("\n") - 1
   }
 }
+
+test "a last row needs a line ending just when it ends in a value or a name" {
+  (last, ending) = (each(0..sample_columns.size), each("\n", "\r\n"))
+  text = sample_file(last, ending)
+  if sample_columns[last][0] is "value" | "series" {
+    // It says so however little of the row is left.
+    last_row = text.lines()[2] + ending
+    for lost in 1..last_row.size {
+      expect refusal(text[..text.size - lost])
+        == "line 3: the file may be cut short, or else needs a line ending"
+    }
+  } else {
+    expect batch_of(text.trim_suffix(ending)) == batch_of(text)
+  }
+}
+
+test "a heading with no rows needs no line ending" {
+  expect batch_of("{each("", "\n\n")}released,series,period,base,value").rows == 0
+}
