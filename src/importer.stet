@@ -86,10 +86,11 @@ fn add_offer(edit stored: Series, name: Name, offer: Offer) {
 // A withdrawal of nothing is kept, since the release that it withdraws may be imported later. But
 // it may also be a typing mistake, which leaves the figure that was meant standing.
 fn stray_withdrawals(stored: Series, name: Name, offer: Offer) -> List<Text> {
+  first_days = stored.first_days()
   var warnings = List<Text>()
   for released, edition in offer.editions {
     for index, entry in edition {
-      if entry is :withdrawn and stored.history(index).first()?.released == released {
+      if entry is :withdrawn and first_days.get(index) == released {
         withdrawn = Period { frequency: stored.frequency, index }
         warnings.push(
           "{name}: the release of {released} withdraws {withdrawn}, which has no earlier figure"

@@ -59,6 +59,32 @@ pub fn Release.periods(self) -> List<Index> {
   periods
 }
 
+// Those of them that it doesn't merely repeat.
+pub fn Release.revised_periods(self) -> List<Index> {
+  claim every period: Index { result.has(period) == (@says(period) is some(:revised(_))) }
+
+  var periods = List<Index>()
+  for at, run in @runs {
+    invariant every other: Index {
+      periods.has(other) == (change_in(@runs[..at], other) is some(:revised(_)))
+    }
+
+    invariant every other in periods { at > 0 and other < @runs[at - 1].end() }
+
+    if run.content is :repeats(_) { continue }
+    for period in run.first..run.end() {
+      invariant every other: Index {
+        periods.has(other)
+          == (change_in(@runs[..at], other) is some(:revised(_)) or run.first <= other < period)
+      }
+
+      periods.push(period)
+    }
+  }
+
+  periods
+}
+
 // The base of each run of figures that the release revised.
 pub fn Release.bases(self) -> List<Base> {
   var bases = List<Base>()

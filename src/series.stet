@@ -76,6 +76,32 @@ pub fn Series.history(self, period: Index) -> List<Event> {
   @chain.filter_map(release => event_in(release, period))
 }
 
+// The day on which each period's history begins, found in one pass over the releases.
+pub fn Series.first_days(self) -> Map<Index, Date> {
+  claim every period: Index { result.get(period) == @events(period).first()?.released }
+
+  var days = Map<Index, Date>()
+  for at, release in @chain {
+    invariant every period: Index {
+      days.get(period) == events_of(@chain[..at], period).first()?.released
+    }
+
+    spec before = days
+    periods = release.revised_periods()
+    for done, period in periods {
+      invariant every other: Index {
+        days.get(other)
+          == (before.get(other)
+            else if periods[..done].has(other) { some(release.date) } else { none })
+      }
+
+      if not days.has(period) { days[period] = release.date }
+    }
+  }
+
+  days
+}
+
 // Each change to either of two periods once both have been listed, oldest first.
 pub fn Series.joint_history(self, earlier: Index, later: Index) -> List<Pair> {
   // The two entries of a pair stood together on its day, and the pairs are in order of day.
