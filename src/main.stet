@@ -200,7 +200,7 @@ fn import_files(path: Path, files: [cli.File]) {
     bank.encode()
   })
 
-  for warning in warnings { io.print_error("vintage: warning: {warning}") }
+  print_remarks("warning", warnings)
   print_summary(
     "imported {releases.rows.with_noun("row", "rows")} of {releases.offers.size} series"
   )
@@ -219,6 +219,13 @@ fn write_extract(path: Path, day: Date, out: Path) {
   extracted = databank.decode(io.read(path)).extract(day)
   io.save_new(out, extracted.encode())
   print_summary("extracted {extracted.names().size} series as of {day}")
+}
+
+// There may be one for each row, and a write for each would take longer than the import.
+fn print_remarks(kind: Str, remarks: [Text]) {
+  for chunk in remarks.chunks(1000) {
+    io.print_error(chunk.map(remark => "vintage: {kind}: {remark}").join("\n"))
+  }
 }
 
 // The file has been saved by now, so a failure to print has to say what was done.

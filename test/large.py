@@ -10,16 +10,20 @@ HEADER = "released,series,period,value,base\n"
 WORDS = {"withdrawn", "break", "undefined"}
 
 
-def vintage(*arguments):
+def run(*arguments):
     command = [os.environ["PROGRAM"], *arguments]
-    return subprocess.run(command, check=True, capture_output=True, text=True).stdout
+    return subprocess.run(command, check=True, capture_output=True, text=True)
+
+
+def vintage(*arguments):
+    return run(*arguments).stdout
 
 
 def import_rows(bank, rows):
     with open("in.csv", "w") as file:
         file.write(HEADER)
         file.writelines(",".join(row) + "\n" for row in rows)
-    vintage("import", bank, "in.csv")
+    return run("import", bank, "in.csv").stderr
 
 
 def month(index):
@@ -115,6 +119,15 @@ def check_every_period():
     check_since("wide", "2024-01-01", "--growth", "year")
 
 
+def check_many_warnings():
+    months = [month(i) for i in range(2500)]
+    messages = import_rows("warned", [("2024-01-01", "A", m, "withdrawn", "") for m in months])
+    assert messages.splitlines() == [
+        f"vintage: warning: A: the release of 2024-01-01 withdraws {m}, which has no earlier figure"
+        for m in months
+    ]
+
+
 def check_long_chain():
     days = [f"{month(2000 * 12 + i // 28)}-{i % 28 + 1:02}" for i in range(50_000)]
     import_rows("deep", [(day, "A", "1999-Q4", str(i), "") for i, day in enumerate(days)])
@@ -145,5 +158,6 @@ def check_long_figures():
 random.seed(1)
 check_archive()
 check_every_period()
+check_many_warnings()
 check_long_chain()
 check_long_figures()
