@@ -525,6 +525,30 @@ test "--since takes a date up to the --as-of day, only for show and without --nt
   })
 }
 
+test "an option that's given twice is a wrong command line" with scenarios {
+  (command, option) = each(
+    ("show bank --as-of 2024-02-01 --as-of 2024-03-01", "--as-of"),
+    ("extract bank --as-of 2024-02-01 -o a --as-of 2024-03-01", "--as-of"),
+    ("list --as-of=2024-03-01 bank --as-of 2024-03-01", "--as-of"),
+    ("history bank GDP 2023-Q4 --as-of 2024-02-01 --as-of 2024-03-01", "--as-of"),
+    ("revisions bank --as-of 2024-02-01 --as-of 2024-03-01", "--as-of"),
+    ("list bank --csv --csv", "--csv"),
+    ("history bank GDP 2023-Q4 --growth year --growth period", "--growth"),
+    ("revisions bank --from 2023-Q4 --from 2023-Q4", "--from"),
+    ("show bank --to 2023-Q4 --to 2024-Q1", "--to"),
+    ("show bank --nth 1 --nth 2", "--nth"),
+    ("show bank --since 2024-02-01 --since 2024-02-01", "--since"),
+    ("extract bank --as-of 2024-02-01 -o a --out b", "--out"),
+    ("extract bank --as-of 2024-02-01 --out a -oa", "--out"),
+  )
+  with_bank(() => {
+    outcome = run_command(command)
+    expect outcome.exit_code == 2 and outcome.stdout == ""
+    expect outcome.stderr.contains("{option} was given twice")
+    expect read_file_bytes("a") is none and read_file_bytes("b") is none
+  })
+}
+
 test "an extract refuses a --since day after its own, even if it's empty" with scenarios {
   day = each("2024-02-28", "2020-01-01")
   show = each("show a", "show a --growth period")
