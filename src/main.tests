@@ -549,6 +549,53 @@ test "an option that's given twice is a wrong command line" with scenarios {
   })
 }
 
+// The command's options as its help lists them, such as "--out a" for "-o, --out FILE".
+fn options_of(command: Str) -> List<Text> {
+  var options = List<Text>()
+  for line in output_of("{command} --help").lines() {
+    if not line.starts_with("  -") or line.ends_with("--help") { continue }
+    var option = copy line.trim().cut_text("  ").0
+    if option.cut_text(", ") is (_, some(long)) { option = copy long }
+    for (word, value) in sample_values { option = option.replace(" {word}", " {value}") }
+
+    options.push(option)
+  }
+
+  options
+}
+
+const sample_values: List<(Text, Text)> = [
+  ("DATE", "2024-03-01"),
+  ("FILE", "a"),
+  ("KIND", "period"),
+  ("N", "1"),
+  ("PERIOD", "2023-Q4"),
+]
+
+test "no option in a command's help may be given twice" with scenarios {
+  (command, required) = each(
+    ("import bank july.csv", List<Text>()),
+    ("list bank", []),
+    ("show bank", []),
+    ("history bank GDP 2023-Q4", []),
+    ("revisions bank", []),
+    ("extract bank", ["--as-of 2024-03-01", "--out a"]),
+  )
+  with_bank(() => {
+    options = options_of(command)
+    expect options.is_empty() == command.starts_with("import")
+    for option in options {
+      once = ([copy command, option] + required.filter(other => other != option)).join(" ")
+      expect run_command("{once} {option}") == CommandResult {
+        exit_code: 2,
+        stderr: "vintage: {option.cut(' ').0} was given twice (see --help)\n",
+      }
+
+      expect read_file_bytes("a") is none
+    }
+  })
+}
+
 test "an extract refuses a --since day after its own, even if it's empty" with scenarios {
   day = each("2024-02-28", "2020-01-01")
   show = each("show a", "show a --growth period")
