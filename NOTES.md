@@ -81,3 +81,4 @@ None.
 - `import` starts a databank only where there's no file. An empty file is refused.
 - If `import` or `extract` has saved its file but can't print its summary, it gives that on standard
   error, and exits with 1. A closed pipe ends any command quietly, with 141.
+- `--help` prints the help and does nothing else, even beside a flag that's given twice.

@@ -34,6 +34,7 @@ Build it with `stet release -o out/vintage`, and then:
 
 `list`, `show`, `history` and `revisions` all take `--as-of DATE` and `--csv`, which combine with the
 options below. The exit code is 1 if a command is refused or fails, and 2 for a wrong command line.
+An option that's given twice is a wrong command line, even with the same value, or as `-o` and `--out`.
 
 ## Releases
 `import` takes CSV files with these five columns, and creates the databank if it's missing.

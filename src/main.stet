@@ -89,7 +89,11 @@ claim never uses Amount.percent_over except [figure.percent_change]
 claim never uses Console except [cli.read, cli.report, io.with_stdout]
 
 fn main() -> u8 {
-  command = cli.read<Command>("vintage") catch e { return cli.report(e) }
+  command = cli.read<Command>("vintage", reject_repeats: true) catch e { return cli.report(e) }
+  if repeated_flag() is some(flag) {
+    return cli.report(cli.invalid("vintage", "{system.unquoted_line(flag)} was given twice"))
+  }
+
   if is_since_after_as_of(command) {
     return cli.report(cli.invalid("vintage", "--since is after --as-of"))
   }
@@ -108,6 +112,20 @@ fn main() -> u8 {
   }
 
   0
+}
+
+// `reject_repeats` only covers options that take a value. On a command line that has been accepted,
+// each word that starts with two dashes is an option, up to a `--`.
+fn repeated_flag() -> Text? {
+  var seen = Set<Text>()
+  for argument in Env.args() {
+    word: Text = "{argument}"
+    if word == "--" { break }
+    if seen.has(word) { return word }
+    if word.starts_with("--") { seen.add(word) }
+  }
+
+  none
 }
 
 // The two days are in different records of options, so no `where` can compare them.

@@ -596,6 +596,13 @@ test "no option in a command's help may be given twice" with scenarios {
   })
 }
 
+test "an operand may be given twice, even one that looks like an option" with scenarios {
+  with_bank(() => {
+    expect output_of("import bank july.csv july.csv") == "imported 4 rows of 2 series\n"
+    expect run_command("show bank --csv -- --csv --csv") == refused("there's no series --csv")
+  })
+}
+
 test "an extract refuses a --since day after its own, even if it's empty" with scenarios {
   day = each("2024-02-28", "2020-01-01")
   show = each("show a", "show a --growth period")
