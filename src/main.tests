@@ -677,6 +677,23 @@ test "importing again, or in another order, gives the same file" with scenarios 
   })
 }
 
+test "a mistyped databank or series gets a note" with scenarios {
+  with_bank(() => {
+    expect run_command("import ./bnak july.csv") == CommandResult {
+      stdout: "imported 2 rows of 2 series\n",
+      stderr: "vintage: note: started a new databank, ./bnak\n",
+    }
+
+    write_file("slip.csv", "{header}2024-03-28,gdp,2023-Q3,4.8,")
+    expect run_command("import bank slip.csv july.csv jobs.csv") == CommandResult {
+      stdout: "imported 4 rows of 4 series\n",
+      stderr: "vintage: note: JOBS is a new series\nvintage: note: gdp is a new series\n",
+    }
+
+    expect output_of("import bank slip.csv") == "imported 1 row of 1 series\n"
+  })
+}
+
 test "a withdrawal of nothing gets a warning, and hides a figure that's imported later"
     with scenarios {
   with_bank(() => {
