@@ -249,6 +249,14 @@ fn warnings_of(rows: [Row], held: [Row]) -> Set<Text> {
   }))
 }
 
+// What an import has to say that it started.
+fn notes_of(file: Str, had_file: Bool, held: [Row], rows: [Row]) -> List<Text> {
+  if not had_file { return ["vintage: note: started a new databank, {file}"] }
+  ["A", "B"]
+    .filter(name => rows.any(row => row.name == name) and not held.any(row => row.name == name))
+    .map(name => "vintage: note: {name} is a new series")
+}
+
 // Imports into a file that holds `held`, and that's an extract if there's a day.
 fn check_import(file: Str, edit held: List<Row>, rows: [Row], day: Day?) {
   before = read_file_bytes(file)
@@ -256,15 +264,19 @@ fn check_import(file: Str, edit held: List<Row>, rows: [Row], day: Day?) {
   outcome = run_command("import {file} in.csv")
   if contradicts_itself(held + rows) or rows.any(row => row.day > (day else row.day)) {
     expect outcome.exit_code == 1 and outcome.stdout == "" and read_file_bytes(file) == before
+    expect not outcome.stderr.contains("note:")
     return
   }
 
+  notes = notes_of(file, before is not none, held, rows)
   held.extend(rows)
   series_count = Set.of(rows.map(row => row.name)).size
   expect outcome.exit_code == 0
   expect outcome.stdout
     == "imported {rows.size.with_noun("row", "rows")} of {series_count} series\n"
-  expect Set.of(outcome.stderr.lines().map(line => copy line)) == warnings_of(rows, held)
+  messages = outcome.stderr.lines().map(line => copy line)
+  expect messages.first_items(notes.size) == notes
+  expect Set.of(messages[notes.size..]) == warnings_of(rows, held)
 }
 
 // Makes the file `bank`, and returns the rows that it took.
