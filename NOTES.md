@@ -21,6 +21,7 @@ None.
     of its own.
 13. Wherever a file is cut short, importing it never stores digits or a name that the whole file
     didn't have.
+14. An import always tells me when it has started a databank, or added a series to one that I had.
 
 ## Other rules
 - A release that leaves a period out doesn't withdraw it. The older figure stands until a release
@@ -79,6 +80,9 @@ None.
   whether that's given by `--as-of` or by `--since`.
 - `extract` never replaces a file.
 - `import` starts a databank only where there's no file. An empty file is refused.
+- An import prints its notes just after the save, even if it then can't print its summary. One that's
+  killed in between, or whose disk fails as the save ends, may have saved without them. It never
+  exits with 0.
 - If `import` or `extract` has saved its file but can't print its summary, it gives that on standard
   error, and exits with 1. A closed pipe ends any command quietly, with 141.
 - `--help` prints the help and does nothing else, even beside a flag that's given twice.

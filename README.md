@@ -6,6 +6,7 @@ and extracts exactly what was known on a chosen day.
 Build it with `stet release -o out/vintage`, and then:
 
     $ out/vintage import all.bank examples/releases.csv
+    vintage: note: started a new databank, all.bank
     imported 10 rows of 2 series
     $ out/vintage show all.bank GDP --as-of 2024-03-01
     released    series  period   value  base
@@ -60,6 +61,13 @@ If the last column is `value` or `series`, the last row needs a line ending. Wit
 refused, since it may have been cut short, as from `101.5` to `10`. **Not every cut can be seen:** a
 file that's cut between rows, or just before a last cell that may be empty, such as `base`, can look
 whole. So can one that's cut inside a last column that's ignored.
+
+A mistyped name starts a new databank or series, so once an import is saved, it says what it started.
+These notes go to standard error, before any warnings. If it made the file, it prints only the first.
+Otherwise it prints the second for each series that the databank didn't have, in `list`'s order.
+
+    vintage: note: started a new databank, al.bank
+    vintage: note: gdp is a new series
 
 ## Typical revisions
 `revisions` has up to two rows for each base of a series, in the series' own units.

@@ -59,6 +59,8 @@ pub fn Databank.names(self) -> List<Name> {
   @chains.keys().sorted()
 }
 
+pub fn Databank.has(self, name: Name) -> Bool { @chains.has(name) }
+
 pub fn Databank.get(self, name: Name) -> Series? {
   // A series that can't be read is never taken for a missing one, which an import would replace.
   claim (succeeds and result is none) == not @chains.has(name)

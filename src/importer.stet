@@ -48,6 +48,15 @@ pub fn add_batch(edit bank: Databank, releases: Batch) -> List<Text> {
   warnings
 }
 
+// The series that the batch would add to the databank, in order of name.
+pub fn new_series(bank: Databank, releases: Batch) -> List<Name> {
+  claim every name: Name {
+    result.has(name) == (releases.offers.has(name) and bank.saved(name) is none)
+  }
+
+  releases.offers.keys().filter(name => not bank.has(name)).sorted()
+}
+
 // Under a name that only looks like its series', a revision or a withdrawal would leave the old
 // figure standing.
 fn check_names(bank: Databank, releases: Batch) {

@@ -159,7 +159,7 @@ fn run(command: Command) {
   claim before write_extract(_, day, _) { command is :extract(_, options) and day == options.as_of }
 
   match command {
-    :add(file, files) => import_files(file.path(), files)
+    :add(file, files) => import_files(file.path(), file.text(), files)
     :list(file, view) => print_report(file.path(), view, reports.directory)
     :show(file, names, view, rates, periods, show) => print_report(
       file.path(),
@@ -186,7 +186,7 @@ fn run(command: Command) {
   }
 }
 
-fn import_files(path: Path, files: [cli.File]) {
+fn import_files(path: Path, name_as_given: Str, files: [cli.File]) {
   // The databank is updated in one go, and only once every file has been read into the batch.
   claim io.update.calls.size <= 1
   claim before io.update(_, _, _, _) {
@@ -202,7 +202,7 @@ fn import_files(path: Path, files: [cli.File]) {
     releases.add_file(text) catch e { fail Stop { message: "{file.text()}: {e}" } }
   }
 
-  var warnings = List<Text>()
+  var notes = List<Text>(), warnings = List<Text>()
   io.update(path, contents => {
     // What's saved is the databank that was in the file, with the batch added. If the file can't be
     // read as one, nothing is saved.
@@ -214,10 +214,17 @@ fn import_files(path: Path, files: [cli.File]) {
     }
 
     var bank = databank.decode_or_new(contents)
+    notes = if contents is none {
+      ["started a new databank, {name_as_given}"]
+    } else {
+      importer.new_series(bank, releases).map(name => "{name} is a new series")
+    }
+
     warnings = importer.add_batch(edit bank, releases)
     bank.encode()
   })
 
+  print_remarks("note", notes)
   print_remarks("warning", warnings)
   print_summary(
     "imported {releases.rows.with_noun("row", "rows")} of {releases.offers.size} series"

@@ -30,16 +30,22 @@ fn with_bank(scene: fn()) {
       "{header}2024-07-25,GDP,2024-Q2,2.8,\n2024-07-11,CPI,2024-04,110.0,2020\n",
     )
     write_file("jobs.csv", "{header}2024-07-05,JOBS,2024-06,206,\n")
-    expect output_of("import bank releases.csv") == "imported 12 rows of 2 series\n"
+    expect output_of("import bank releases.csv", started("bank"))
+      == "imported 12 rows of 2 series\n"
     scene()
   })
 }
 
-fn output_of(command: Str) -> Text {
+// The command has to succeed, with just these notes on standard error.
+fn output_of(command: Str, notes: Str = "") -> Text {
   outcome = run_command(command)
-  expect outcome.exit_code == 0 and outcome.stderr == ""
+  expect outcome.exit_code == 0 and outcome.stderr == notes
   outcome.stdout
 }
+
+fn started(bank: Str) -> Text { "vintage: note: started a new databank, {bank}\n" }
+
+fn added(name: Str) -> Text { "vintage: note: {name} is a new series\n" }
 
 fn refused(message: Str) -> CommandResult {
   CommandResult { exit_code: 1, stderr: "vintage: {message}\n" }
@@ -81,7 +87,7 @@ test "a figure keeps its digits through an import, an extract and each report" w
   with_bank(() => {
     rows = "{header}2024-07-05,\"Jobs, \"\"net\"\"\",2024-06,{digits},0015\n"
     write_file("odd.csv", "{rows}2024-07-05,X,2024-06,{digits},\n")
-    _ = output_of("import odd odd.csv")
+    _ = output_of("import odd odd.csv", started("odd"))
     _ = output_of("extract odd --as-of 2024-07-05 -o a")
     expect output_of("show a --csv") == read_file("odd.csv")
     expect output_of("show a X").lines()[1].words().last() == digits
@@ -98,7 +104,7 @@ test "a release is known from its own day, across months and years and at the ca
   rows = List.filled_by(days.size, i => "{days[i]},X,2024-06,{i},\n")
   with_bank(() => {
     write_file("far.csv", header + rows.reversed().join(""))
-    _ = output_of("import far far.csv")
+    _ = output_of("import far far.csv", started("far"))
     for i, day in days {
       expect output_of("show far --as-of {day} --csv") == header + rows[i]
       _ = output_of("extract far --as-of {day} -o {day}")
@@ -193,7 +199,8 @@ const forecasts = """
 
 fn with_forecasts(scene: fn()) {
   scenarios.run(main, autostart: false, files: [("releases.csv", forecasts)], () => {
-    expect output_of("import bank releases.csv") == "imported 15 rows of 2 series\n"
+    expect output_of("import bank releases.csv", started("bank"))
+      == "imported 15 rows of 2 series\n"
     scene()
   })
 }
@@ -420,7 +427,8 @@ const rounds = """
 
 fn with_rounds(scene: fn()) {
   scenarios.run(main, autostart: false, files: [("releases.csv", rounds)], () => {
-    expect output_of("import bank releases.csv") == "imported 15 rows of 2 series\n"
+    expect output_of("import bank releases.csv", started("bank"))
+      == "imported 15 rows of 2 series\n"
     scene()
   })
 }
@@ -618,7 +626,7 @@ test "an extract refuses a --since day after its own, even if it's empty" with s
 test "an extract is the same file as if nothing later had been imported" with scenarios {
   with_bank(() => {
     write_file("early.csv", releases.lines()[..5].join("\n"))
-    _ = output_of("import early early.csv")
+    _ = output_of("import early early.csv", started("early"))
     expect output_of("extract bank --as-of 2024-02-28 -o a")
       == "extracted 1 series as of 2024-02-28\n"
     _ = output_of("extract early --as-of 2024-02-28 -o b")
@@ -643,7 +651,7 @@ test "an extract takes no later release, and answers for no later day" with scen
     _ = output_of("extract bank --as-of 2024-07-05 -o a")
     expect run_command("import a july.csv")
       == refused("GDP: the release of 2024-07-25 is too late for a databank as of 2024-07-05")
-    _ = output_of("import a jobs.csv")
+    _ = output_of("import a jobs.csv", added("JOBS"))
     command = each("list a", "show a", "history a GDP 2024-Q1", "extract a -o b")
     expect run_command("{command} --as-of 2024-07-06")
       == refused("the databank is as of 2024-07-05, so it can't tell what was known on 2024-07-06")
@@ -670,8 +678,8 @@ test "an extract never replaces a file" with scenarios {
 
 test "importing again, or in another order, gives the same file" with scenarios {
   with_bank(() => {
-    _ = output_of("import bank july.csv jobs.csv releases.csv")
-    _ = output_of("import other jobs.csv july.csv")
+    _ = output_of("import bank july.csv jobs.csv releases.csv", added("JOBS"))
+    _ = output_of("import other jobs.csv july.csv", started("other"))
     _ = output_of("import other releases.csv")
     expect read_file_bytes("other") == read_file_bytes("bank")
   })
@@ -700,7 +708,8 @@ test "a withdrawal of nothing gets a warning, and hides a figure that's imported
     write_file("gone.csv", "{header}2024-08-01,JOBS,2024-06,withdrawn,\n")
     expect run_command("import bank gone.csv") == CommandResult {
       stdout: "imported 1 row of 1 series\n",
-      stderr: "vintage: warning: JOBS: the release of 2024-08-01 withdraws 2024-06, which has no earlier figure\n",
+      stderr: added("JOBS")
+        + "vintage: warning: JOBS: the release of 2024-08-01 withdraws 2024-06, which has no earlier figure\n",
     }
 
     _ = output_of("import bank jobs.csv")
@@ -752,11 +761,12 @@ test "however a name is spelled, a withdrawal either hides the figure or is refu
   scenarios.run(main, autostart: false, () => {
     write_file("figure.csv", "{header}2024-07-01,{first.name()},2024-06,1.0,\n")
     write_file("gone.csv", "{header}2024-08-01,{second.name()},2024-06,withdrawn,\n")
-    if not is_one_import { _ = output_of("import bank figure.csv") }
+    if not is_one_import { _ = output_of("import bank figure.csv", started("bank")) }
     before = read_file_bytes("bank")
     outcome = run_command("import bank gone.csv{if is_one_import { " figure.csv" } else { "" }}")
     if first.name() == second.name() {
-      expect outcome.exit_code == 0 and outcome.stderr == ""
+      expect outcome.exit_code == 0
+      expect outcome.stderr == if is_one_import { started("bank") } else { "" }
       expect output_of("show bank --csv").lines() is [_, row] and row.ends_with(",withdrawn,")
     } else {
       expect outcome.exit_code == 1 and outcome.stderr.contains("it looks just like")
@@ -769,7 +779,8 @@ test "names that a reader can tell apart are different series" with scenarios {
   names = ["PIB réel", "PIB reel", "PIBréel", "pib réel", "M1", "Ml", "M2", "M²"]
   with_bank(() => {
     write_file("all.csv", header + names.map(name => "2024-07-01,{name},2024-06,1,\n").join(""))
-    expect output_of("import bank all.csv") == "imported 8 rows of 8 series\n"
+    notes = names.sorted().map(name => added(name)).join("")
+    expect output_of("import bank all.csv", notes) == "imported 8 rows of 8 series\n"
   })
 }
 
@@ -823,6 +834,43 @@ test "a file that's cut inside its last value or name is refused" with scenarios
     expect run_command("import bank jobs.csv cut.csv")
       == refused("cut.csv: line 3: the file may be cut short, or else needs a line ending")
     expect read_file_bytes("bank") == before
+  })
+}
+
+test "whole files, a slip and repeated withdrawals are all taken" with scenarios {
+  prices = "released,series,period,base,value\n2024-01-11,CPI,2023-11,2015,101.2\n"
+  noted: List<Text> = [
+    "released,series,period,value,base,note",
+    "2024-01-25,GDP,2023-Q3,4.9,,\"provisional, rounded\"",
+    "2024-01-25,GDP,2023-Q4,3.3,,\"\"\"\"",
+    "2024-02-28,GDP,2023-Q4,withdrawn,,in error",
+  ]
+  repeats = ["2024-03-28", "2024-04-25"].map(
+    day => "{day},GDP,2023-Q2,withdrawn,\n{day},GDP,2023-Q4,withdrawn,\n"
+  )
+  scenarios.run(main, autostart: false, () => {
+    write_file("whole.csv", "{prices}2024-01-11,CPI,2023-12,2015,101.5\n")
+    write_file("notes.csv", noted.join("\n"))
+    write_file("slip.csv", "{header}2024-03-28,gdp,2023-Q3,4.8,")
+    write_file("repeats.csv", header + repeats.join(""))
+    expect output_of("import all.bank whole.csv notes.csv", started("all.bank"))
+      == "imported 5 rows of 2 series\n"
+    expect output_of("import all.bank slip.csv", added("gdp")) == "imported 1 row of 1 series\n"
+    expect run_command("import all.bank repeats.csv") == CommandResult {
+      stdout: "imported 4 rows of 1 series\n",
+      stderr: "vintage: warning: GDP: the release of 2024-03-28 withdraws 2023-Q2, which has no earlier figure\n",
+    }
+
+    expect output_of("show all.bank --csv") == """
+      released,series,period,value,base
+      2024-01-11,CPI,2023-11,101.2,2015
+      2024-01-11,CPI,2023-12,101.5,2015
+      2024-03-28,GDP,2023-Q2,withdrawn,
+      2024-01-25,GDP,2023-Q3,4.9,
+      2024-02-28,GDP,2023-Q4,withdrawn,
+      2024-03-28,gdp,2023-Q3,4.8,
+
+      """
   })
 }
 
@@ -899,7 +947,7 @@ test "a file that has two names that look alike is still read, but neither takes
     write_file("old", codec.from_hex(hex.replace("\n", "")) else panic("that's hex"))
     expect output_of("show old --csv")
       == "{header}2024-07-01,A,2024-06,1,\n2024-08-01,A\u{200b},2024-06,2,\n"
-    _ = output_of("import old jobs.csv")
+    _ = output_of("import old jobs.csv", added("JOBS"))
     write_file("more.csv", "{header}2024-09-01,A,2024-06,3,\n")
     expect run_command("import old more.csv")
       == refused(`A: it looks just like A\u{200b}, but is spelled with other characters`)

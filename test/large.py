@@ -122,7 +122,7 @@ def check_every_period():
 def check_many_warnings():
     months = [month(i) for i in range(2500)]
     messages = import_rows("warned", [("2024-01-01", "A", m, "withdrawn", "") for m in months])
-    assert messages.splitlines() == [
+    assert messages.splitlines() == ["vintage: note: started a new databank, warned"] + [
         f"vintage: warning: A: the release of 2024-01-01 withdraws {m}, which has no earlier figure"
         for m in months
     ]

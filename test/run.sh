@@ -39,6 +39,7 @@ expect_text out usage
 # A command that has saved its file says so, even if it can't print its summary.
 expect_exit 1 to_full_disk "$PROGRAM" import second releases.csv
 expect_text err "imported 2 rows of 1 series, but couldn't print that"
+expect_text err 'vintage: note: started a new databank, second'
 cmp bank second
 expect_exit 1 to_full_disk "$PROGRAM" extract bank --as-of 2024-02-01 -o february
 expect_text err "extracted 1 series as of 2024-02-01, but couldn't print that"
@@ -46,3 +47,12 @@ expect_exit 0 "$PROGRAM" list february
 
 expect_exit 1 to_full_disk "$PROGRAM" list bank
 expect_text err 'standard output: the disk is full'
+
+# Of several imports at once, one says that it started the databank, and each other names its series.
+for name in A B C D E F; do
+  sed "s/GDP/$name/" releases.csv > "$name.csv"
+  "$PROGRAM" import shared "$name.csv" > /dev/null 2> "$name.err" &
+done
+wait
+test "$(cat ./*.err | grep -c 'started a new databank')" = 1
+test "$(cat ./*.err | grep -c 'is a new series')" = 5
