@@ -80,9 +80,8 @@ None.
   whether that's given by `--as-of` or by `--since`.
 - `extract` never replaces a file.
 - `import` starts a databank only where there's no file. An empty file is refused.
-- An import prints its notes just after the save, even if it then can't print its summary. One that's
-  killed in between, or whose disk fails as the save ends, may have saved without them. It never
-  exits with 0.
+- An import prints its notes just after the save, even if it then can't print its summary. Only one
+  that's killed in between, or that reports a disk failure, may have saved without them.
 - If `import` or `extract` has saved its file but can't print its summary, it gives that on standard
   error, and exits with 1. A closed pipe ends any command quietly, with 141.
 - `--help` prints the help and does nothing else, even beside a flag that's given twice.

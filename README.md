@@ -35,7 +35,7 @@ Build it with `stet release -o out/vintage`, and then:
 
 `list`, `show`, `history` and `revisions` all take `--as-of DATE` and `--csv`, which combine with the
 options below. The exit code is 1 if a command is refused or fails, and 2 for a wrong command line.
-An option that's given twice is a wrong command line, even with the same value, or as `-o` and `--out`.
+Giving an option twice is a wrong command line, even with the same value, or as `-o` and `--out`.
 
 ## Releases
 `import` takes CSV files with these five columns, and creates the databank if it's missing.
@@ -193,8 +193,12 @@ proved that reading a databank never skips the checksum, and that looking up a s
 read fails, so it isn't taken for a missing or an empty one.
 
 ## What's only tested
-Besides what's named above: that a valid command succeeds, the other refusals, warnings and exit
-codes. The tests include these:
+Besides what's named above: that a valid command succeeds, the other refusals, notes, warnings and
+exit codes. The tests include these:
+- Generated files with stray quotes are refused, or else read a row to a line. A file is cut at every
+  byte, with each column last, and never gives other digits or another name.
+- Each option that a command's help lists, other than `--help`, is refused when it's given twice.
+- Imports of withdrawals, in five patterns, are timed against figures in their place.
 - Generated imports, into a databank and into an extract, are run through every command. They have
   monthly and quarterly series, with a base and without. The whole of each report's CSV, or its
   refusal, is compared with a plain list of rows.
