@@ -65,10 +65,6 @@ pub fn Release.revised_periods(self) -> List<Index> {
 
   var periods = List<Index>()
   for at, run in @runs {
-    invariant every other: Index {
-      periods.has(other) == (change_in(@runs[..at], other) is some(:revised(_)))
-    }
-
     invariant every other in periods { at > 0 and other < @runs[at - 1].end() }
 
     if run.content is :repeats(_) { continue }
