@@ -71,7 +71,7 @@ fn check_no_cell_spans_lines(text: Str) {
   var rest = text[..last_quote], line = 1
   while rest.cut('\n') is (first, some(later)) {
     // A line of whole cells has its quotes in pairs.
-    if first.count("\"") % 2 == 1 {
+    if first.bytes.count(byte => byte == '"') % 2 == 1 {
       if not ends_inside_quotes(first) { return }  // The reader refuses a misplaced quote.
       fail BadRow { line, reason: "a quote begins a cell that spans lines" }
     }
