@@ -70,7 +70,8 @@ Otherwise it prints the second for each series that the databank didn't have, in
     vintage: note: gdp is a new series
 
 ## Typical revisions
-`revisions` has up to two rows for each base of a series, in the series' own units.
+`revisions` prints the mean, mean absolute, median absolute and largest revision, in the series' own
+units. It has up to two rows for each base of a series.
 - `step` covers each change of a figure's value, from the figure just before it.
 - `total` covers each period, from its first figure to its latest one on the same base. A period
   that hasn't been revised on that base counts as 0, and one that was ever withdrawn is left out.
@@ -78,7 +79,7 @@ Otherwise it prints the second for each series that the databank didn't have, in
 ## Growth rates
 With `--growth KIND`, `show`, `history` and `revisions` are of rates in place of figures. A period's
 rate on a day is 100 × (ratio − 1), worked out exactly and rounded once to two places, with ties to
-even. The ratio is of two figures as they both stood that day.
+even and no sign on zero. The ratio is of two figures as they both stood that day.
 
 | KIND | Ratio |
 |-|-|
@@ -86,9 +87,9 @@ even. The ratio is of two figures as they both stood that day.
 | year | The figure over that of the same month or quarter a year before |
 | annualized | `period`'s ratio to the power 12, or 4 for quarters |
 
-There's no row until both periods have been listed. The first of these words that applies replaces
-the rate: `withdrawn` if either period is, `break` if their bases differ, and `undefined` if either
-figure is zero or negative.
+There's no row until both periods have been listed, even if only as withdrawn, and a gap is never
+bridged. The first of these words that applies replaces the rate: `withdrawn` if either period is,
+`break` if their bases differ, and `undefined` if either figure is zero or negative.
 - `history` has a row for each day that the printed rate or word first appears or changes, even if
   only the earlier period was revised. A revision is the printed rate less the row before's. Rates
   have no base, so revisions carry across a rebasing. With no rows, it's refused.
@@ -102,6 +103,7 @@ figure is zero or negative.
 day. The first is the one that first gave the period a figure. Every later release of the series
 counts, even one that repeats or omits the period. A period whose Nth release hasn't come has no
 row. With `--growth`, the row has that day's rate or word, and there's no row if it had neither.
+Like `--as-of`, it shows a figure that stood then, even if that was withdrawn later.
 
 **Warning: only stored releases are counted.** The oldest stored release counts as first for all its
 back history, though those figures may have been revised many times before. Use `--from` to leave
