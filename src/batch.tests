@@ -1,4 +1,4 @@
-const header = "released,series,period,value,base\n"
+import ./helpers { header }
 
 fn batch_of(text: Str) -> Batch {
   var batch = Batch.new()

@@ -1,8 +1,5 @@
-import ./figure { Base, Digits, Entry, Figure }
-
-fn day(number: Int) -> Date { Date.of(2024, 1, number) else panic("January has that day") }
-
-fn published(digits: Digits, base: Base) -> Entry { :published(Figure { digits, base }) }
+import ./figure { Entry }
+import ./helpers { day, published }
 
 // It has every kind of run, in releases on the 1st and the 3rd.
 fn sample_series() -> Series {

@@ -1,3 +1,5 @@
+import ./helpers { published }
+
 test "a decimal number may have a sign, padding and any number of digits" {
   expect is_decimal(each("0", "101.50", "-0.0", "+.3", "-.3", "007", "123456789012345678901234.5"))
 }
@@ -13,8 +15,6 @@ test "an entry prints its digits and its base" {
   expect "{Entry.published(Figure { digits: "-0.0", base: none })}" == "-0.0"
   expect "{Entry.withdrawn}" == "withdrawn"
 }
-
-fn published(digits: Digits, base: Base = none) -> Entry { :published(Figure { digits, base }) }
 
 test "a revision is exact" {
   (earlier, later, expected) = each(

@@ -1,11 +1,4 @@
-import ./figure { Digits }
-
-// The text is as in "1.0", "2.0@2020" or "withdrawn".
-fn entry_of(text: Str) -> Entry {
-  if text == "withdrawn" { return :withdrawn }
-  (digits, base) = text.cut('@')
-  :published(Figure { digits, base: period.read_year(base else "") })
-}
+import ./helpers { entry_of }
 
 fn printed(earlier: Str, later: Str, power: Size = 1) -> Text {
   "{between(entry_of(earlier), entry_of(later), power)}"

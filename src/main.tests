@@ -2,8 +2,8 @@
 import codec
 import server/scenarios { CommandResult, check_all_or_nothing, check_concurrent }
 import server/scenarios { read_file, read_file_bytes, run_command, start_command, write_file }
-
-const header = "released,series,period,value,base\n"
+import ./helpers { header }
+import ./machine { added, is_wrong_command_line, output_of, refused, started }
 
 // GDP is extended, revised and partly withdrawn. CPI is rebased in May, but not for February.
 const releases = """
@@ -34,21 +34,6 @@ fn with_bank(scene: fn()) {
       == "imported 12 rows of 2 series\n"
     scene()
   })
-}
-
-// The command has to succeed, with just these notes on standard error.
-fn output_of(command: Str, notes: Str = "") -> Text {
-  outcome = run_command(command)
-  expect outcome.exit_code == 0 and outcome.stderr == notes
-  outcome.stdout
-}
-
-fn started(bank: Str) -> Text { "vintage: note: started a new databank, {bank}\n" }
-
-fn added(name: Str) -> Text { "vintage: note: {name} is a new series\n" }
-
-fn refused(message: Str) -> CommandResult {
-  CommandResult { exit_code: 1, stderr: "vintage: {message}\n" }
 }
 
 test "list prints the directory" with scenarios {
@@ -203,11 +188,6 @@ fn with_forecasts(scene: fn()) {
       == "imported 15 rows of 2 series\n"
     scene()
   })
-}
-
-fn is_wrong_command_line(command: Str) -> Bool {
-  outcome = run_command(command)
-  outcome.exit_code == 2 and outcome.stdout == ""
 }
 
 test "a range keeps the periods that lie wholly in it, at either frequency" with scenarios {

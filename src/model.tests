@@ -1,8 +1,8 @@
 // Compares the whole program with a plain list of the rows that it has accepted.
 import server/scenarios { CommandResult, read_file_bytes, run_command, write_file }
+import ./helpers { header }
+import ./machine { refused }
 import ./main
-
-const header = "released,series,period,value,base\n"
 
 // There are few of each, so that rows often meet.
 type Day = Int where 1 <= it <= 6
@@ -194,10 +194,6 @@ fn directory_of(rows: [Row]) -> Text {
 }
 
 fn printing(stdout: Text) -> CommandResult { CommandResult { stdout } }
-
-fn refused(message: Str) -> CommandResult {
-  CommandResult { exit_code: 1, stderr: "vintage: {message}\n" }
-}
 
 // Runs every report on a file that should hold these rows, as of a day or else in full. A refusal
 // is compared whole too, since it could give away a later release.

@@ -1,9 +1,9 @@
-const day = Date { year: 2024, month: 1, day: 31 }
+import ./helpers { day, published }
 
-fn revised(digits: Digits, base: Base) -> Change { :revised(:published(Figure { digits, base })) }
+fn revised(digits: Digits, base: Base) -> Change { :revised(published(digits, base)) }
 
 test "neighbors share a run, until a gap or another kind or base" {
-  var release = Release.new(day)
+  var release = Release.new(day(31))
   release.append(1, :repeated)
   release.append(2, :repeated)
   release.append(3, revised("1.0", 2015))
@@ -22,7 +22,7 @@ test "neighbors share a run, until a gap or another kind or base" {
 }
 
 test "one run can hold every period" {
-  var release = Release.new(day)
+  var release = Release.new(day(31))
   for period in 0..index_limit { release.append(period, :repeated) }
   expect release.runs == [Run { first: 0, content: :repeats(index_limit) }]
 }
@@ -40,7 +40,7 @@ table change_for(sample: Sample) -> Change? {
 
 test "a release gives back what was appended, and nothing else" (samples: List<Sample>) {
   changes = samples.map(change_for)
-  var release = Release.new(day), listed = List<Index>()
+  var release = Release.new(day(31)), listed = List<Index>()
   for period, change in changes {
     release.append(period, change else continue)
     listed.push(period)

@@ -1,23 +1,15 @@
-import time { Date }
-import ./figure { Digits, Figure }
+import ./helpers { day, entry_of }
 
 // Each text is one period's entries on successive days, such as "1.0 2.0@2020 withdrawn".
 fn series_of(histories: [Str]) -> Series {
   var stored = Series.new(:monthly)
   for index, history in histories {
     for number, word in history.words().list() {
-      day = Date.of(2024, 1, number + 1) else panic("January has that day")
-      stored.add(Map.of_pairs([(day, Map.of_pairs([(Index(index), entry_of(word))]))]))
+      stored.add(Map.of_pairs([(day(number + 1), Map.of_pairs([(Index(index), entry_of(word))]))]))
     }
   }
 
   stored
-}
-
-fn entry_of(word: Str) -> Entry {
-  if word == "withdrawn" { return :withdrawn }
-  (digits, base) = word.cut('@')
-  :published(Figure { digits, base: period.read_year(base else "") })
 }
 
 // The measure, base, count, mean, mean absolute, median absolute, largest, and its period.

@@ -1,8 +1,4 @@
-import ./figure { Base, Digits, Figure }
-
-fn day(number: Int) -> Date { Date.of(2024, 1, number) else panic("January has that day") }
-
-fn published(digits: Digits, base: Base = none) -> Entry { :published(Figure { digits, base }) }
+import ./helpers { day, published }
 
 fn event(number: Int, entry: Entry) -> Event { Event { released: day(number), entry } }
 
