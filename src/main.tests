@@ -4,40 +4,11 @@ import server/scenarios { CommandResult, check_all_or_nothing, check_concurrent 
 import server/scenarios { read_file, read_file_bytes, run_command, start_command, write_file }
 import ./helpers { header }
 import ./machine { added, is_wrong_command_line, output_of, refused, started }
-
-// GDP is extended, revised and partly withdrawn. CPI is rebased in May, but not for February.
-const releases = """
-  released,series,period,value,base
-  2024-01-25,GDP,2023-Q3,4.90,
-  2024-01-25,GDP,2023-Q4,3.3,
-  2024-02-28,GDP,2023-Q3,4.90,
-  2024-02-28,GDP,2023-Q4,3.2,
-  2024-04-25,GDP,2023-Q3,withdrawn,
-  2024-04-25,GDP,2023-Q4,3.45,
-  2024-04-25,GDP,2024-Q1,-0.0,
-  2024-04-10,CPI,2024-02,130.0,2015
-  2024-04-10,CPI,2024-03,131.0,2015
-  2024-04-20,CPI,2024-03,131.4,2015
-  2024-05-15,CPI,2024-03,109.5,2020
-  2024-06-12,CPI,2024-03,109.3,2020
-  """
-
-// Runs a test's commands on a machine where those releases have been imported into `bank`.
-fn with_bank(scene: fn()) {
-  scenarios.run(main, autostart: false, files: [("releases.csv", releases)], () => {
-    write_file(
-      "july.csv",
-      "{header}2024-07-25,GDP,2024-Q2,2.8,\n2024-07-11,CPI,2024-04,110.0,2020\n",
-    )
-    write_file("jobs.csv", "{header}2024-07-05,JOBS,2024-06,206,\n")
-    expect output_of("import bank releases.csv", started("bank"))
-      == "imported 12 rows of 2 series\n"
-    scene()
-  })
-}
+import ./machine { with_bank, with_no_bank }
+import ./samples
 
 test "list prints the directory" with scenarios {
-  with_bank(() => {
+  with_bank(samples.basic, () => {
     expect output_of("list bank") == """
       series  frequency  from     to       releases  first_release  last_release
       CPI     monthly    2024-02  2024-03         4  2024-04-10     2024-06-12
@@ -50,7 +21,7 @@ test "list prints the directory" with scenarios {
 }
 
 test "show prints what stood at the end of a day" with scenarios {
-  with_bank(() => {
+  with_bank(samples.basic, () => {
     expect output_of("show bank --as-of 2024-02-27 --csv")
       == "{header}2024-01-25,GDP,2023-Q3,4.90,\n2024-01-25,GDP,2023-Q4,3.3,\n"
     expect output_of("show bank GDP --as-of 2024-02-28 --csv")
@@ -69,7 +40,7 @@ test "show prints what stood at the end of a day" with scenarios {
 
 test "a figure keeps its digits through an import, an extract and each report" with scenarios {
   digits = each("+007.10", "-0.000", "+.3", "00", "9007199254740993", "-1.{"0".repeat(400)}10")
-  with_bank(() => {
+  with_no_bank(() => {
     rows = "{header}2024-07-05,\"Jobs, \"\"net\"\"\",2024-06,{digits},0015\n"
     write_file("odd.csv", "{rows}2024-07-05,X,2024-06,{digits},\n")
     _ = output_of("import odd odd.csv", started("odd"))
@@ -87,7 +58,7 @@ test "a release is known from its own day, across months and years and at the ca
     "9999-12-31",
   ]
   rows = List.filled_by(days.size, i => "{days[i]},X,2024-06,{i},\n")
-  with_bank(() => {
+  with_no_bank(() => {
     write_file("far.csv", header + rows.reversed().join(""))
     _ = output_of("import far far.csv", started("far"))
     for i, day in days {
@@ -99,7 +70,7 @@ test "a release is known from its own day, across months and years and at the ca
 }
 
 test "a series isn't there before its first release" with scenarios {
-  with_bank(() => {
+  with_bank(samples.basic, () => {
     expect not output_of("list bank --as-of 2024-04-09").contains("CPI")
     expect run_command("show bank CPI --as-of 2024-04-09")
       == refused("there's no series CPI as of 2024-04-09")
@@ -108,7 +79,7 @@ test "a series isn't there before its first release" with scenarios {
 }
 
 test "history measures no revision across a rebasing" with scenarios {
-  with_bank(() => {
+  with_bank(samples.basic, () => {
     expect output_of("history bank CPI 2024-03") == """
       released    value  base  revision  event
       2024-04-10  131.0  2015            first
@@ -123,7 +94,7 @@ test "history measures no revision across a rebasing" with scenarios {
 }
 
 test "history measures no revision across a withdrawal" with scenarios {
-  with_bank(() => {
+  with_bank(samples.basic, () => {
     write_file("again.csv", "{header}2024-08-01,GDP,2023-Q3,4.4,\n")
     _ = output_of("import bank again.csv")
     expect output_of("history bank GDP 2023-Q3") == """
@@ -137,7 +108,7 @@ test "history measures no revision across a withdrawal" with scenarios {
 }
 
 test "history needs a period that had been released" with scenarios {
-  with_bank(() => {
+  with_bank(samples.basic, () => {
     expect run_command("history bank GDP 2024-Q1 --as-of 2024-04-24")
       == refused("GDP has no figure for 2024-Q1 as of 2024-04-24")
     expect run_command("history bank GDP 2024-01")
@@ -147,7 +118,7 @@ test "history needs a period that had been released" with scenarios {
 }
 
 test "revisions are measured for each series and base" with scenarios {
-  with_bank(() => {
+  with_bank(samples.basic, () => {
     expect output_of("revisions bank") == """
       series  base  measure  count    mean  mean_abs  median_abs  largest  largest_in
       CPI     2015  step         1   0.400     0.400       0.400      0.4  2024-03
@@ -162,34 +133,6 @@ test "revisions are measured for each series and base" with scenarios {
   })
 }
 
-// GDP has a gap, a rebasing and a withdrawal. NET has a repeat, and a figure below zero.
-const forecasts = """
-  released,series,period,value,base
-  2024-01-25,GDP,2022-Q4,98.0,2015
-  2024-01-25,GDP,2023-Q3,100.0,2015
-  2024-01-25,GDP,2023-Q4,101.0,2015
-  2024-02-28,GDP,2023-Q3,100.2,2015
-  2024-03-28,GDP,2023-Q4,101.00,2015
-  2024-04-25,GDP,2023-Q3,80.0,2020
-  2024-04-25,GDP,2023-Q4,81.0,2020
-  2024-04-25,GDP,2024-Q1,81.4,2020
-  2024-05-30,GDP,2024-Q1,withdrawn,
-  2024-06-27,GDP,2024-Q1,81.2,2020
-  2024-03-10,NET,2024-01,800,
-  2024-03-10,NET,2024-02,801,
-  2024-04-10,NET,2024-03,800.99,
-  2024-05-10,NET,2024-02,801,
-  2024-05-10,NET,2024-04,-5,
-  """
-
-fn with_forecasts(scene: fn()) {
-  scenarios.run(main, autostart: false, files: [("releases.csv", forecasts)], () => {
-    expect output_of("import bank releases.csv", started("bank"))
-      == "imported 15 rows of 2 series\n"
-    scene()
-  })
-}
-
 test "a range keeps the periods that lie wholly in it, at either frequency" with scenarios {
   (range, periods) = each(
     ("--from 2023-11", "2024-Q1 2024-01 2024-02 2024-03 2024-04"),
@@ -199,7 +142,7 @@ test "a range keeps the periods that lie wholly in it, at either frequency" with
     ("--from 2024-03 --to 2024-Q1", "2024-03"),
     ("--from 2024-Q1 --to 2024-01", "2024-01"),
   )
-  with_forecasts(() => {
+  with_bank(samples.for_rates, () => {
     rows =
       output_of("show bank {range} --csv").lines()[1..].map(row => copy row.split(',').list()[2])
     expect rows.join(" ") == periods
@@ -207,7 +150,7 @@ test "a range keeps the periods that lie wholly in it, at either frequency" with
 }
 
 test "revisions are measured only in the range" with scenarios {
-  with_forecasts(() => {
+  with_bank(samples.for_rates, () => {
     expect output_of("revisions bank GDP --from 2023-Q1 --to 2023-11") == """
       series  base  measure  count   mean  mean_abs  median_abs  largest  largest_in
       GDP     2015  step         1  0.200     0.200       0.200      0.2  2023-Q3
@@ -218,7 +161,7 @@ test "revisions are measured only in the range" with scenarios {
 }
 
 test "a range with nothing in it leaves just the headings" with scenarios {
-  with_forecasts(() => {
+  with_bank(samples.for_rates, () => {
     expect output_of("show bank GDP --from 9999-12 --csv") == header
     expect output_of("revisions bank --to 0000-01")
       == "series  base  measure  count  mean  mean_abs  median_abs  largest  largest_in\n"
@@ -232,13 +175,13 @@ test "a bad period, or a range that ends before it starts, is a wrong command li
     "--from 2024",
     "--to 2024-13",
   )
-  with_forecasts(() => {
+  with_bank(samples.for_rates, () => {
     expect is_wrong_command_line("{each("show", "revisions")} {each("bank", "missing")} {range}")
   })
 }
 
 test "a rate is revised by either of its figures, and across a rebasing" with scenarios {
-  with_forecasts(() => {
+  with_bank(samples.for_rates, () => {
     expect output_of("history bank GDP 2023-Q4 --growth period --csv") == """
       released,growth,revision
       2024-01-25,1.00,
@@ -250,7 +193,7 @@ test "a rate is revised by either of its figures, and across a rebasing" with sc
 }
 
 test "a rate's history has no revision to or from a word" with scenarios {
-  with_forecasts(() => {
+  with_bank(samples.for_rates, () => {
     expect output_of("history bank GDP 2023-Q4 --growth year --csv")
       == "released,growth,revision\n2024-01-25,3.06,\n2024-04-25,break,\n"
     expect output_of("history bank GDP 2024-Q1 --growth period") == """
@@ -264,7 +207,7 @@ test "a rate's history has no revision to or from a word" with scenarios {
 }
 
 test "a rate's history needs both periods, and bridges no gap" with scenarios {
-  with_forecasts(() => {
+  with_bank(samples.for_rates, () => {
     expect run_command("history bank GDP 2023-Q3 --growth {each(Kind.all).name}")
       == refused("GDP has no growth rate for 2023-Q3")
     expect run_command("history bank GDP 2024-Q1 --growth period --as-of 2024-04-24")
@@ -276,7 +219,7 @@ test "a rate's history needs both periods, and bridges no gap" with scenarios {
 }
 
 test "show prints the last row of each rate's history" with scenarios {
-  with_forecasts(() => {
+  with_bank(samples.for_rates, () => {
     expect output_of("show bank --growth period --as-of 2024-05-30") == """
       released    series  period      growth
       2024-04-25  GDP     2023-Q4       1.25
@@ -294,7 +237,7 @@ test "show prints the last row of each rate's history" with scenarios {
 }
 
 test "a rate may use an earlier period that's outside the range" with scenarios {
-  with_forecasts(() => {
+  with_bank(samples.for_rates, () => {
     expect output_of("show bank --growth period --from 2024-02 --to 2024-02 --csv")
       == "released,series,period,growth\n2024-03-10,NET,2024-02,0.12\n"
     expect output_of("show bank NET --growth year") == "released  series  period  growth\n"
@@ -303,7 +246,7 @@ test "a rate may use an earlier period that's outside the range" with scenarios 
 
 test "the revisions of rates have no base, and a word leaves its period with no total"
     with scenarios {
-  with_forecasts(() => {
+  with_bank(samples.for_rates, () => {
     expect output_of("revisions bank --growth period --to 2024-03 --csv") == """
       series,base,measure,count,mean,mean_abs,median_abs,largest,largest_in
       GDP,,step,2,0.1250,0.3250,0.3250,0.45,2023-Q4
@@ -318,7 +261,7 @@ test "the revisions of rates have no base, and a word leaves its period with no 
 }
 
 test "a release counts toward the Nth even if it repeats or omits the period" with scenarios {
-  with_forecasts(() => {
+  with_bank(samples.for_rates, () => {
     expect output_of("show bank --nth 2 --csv") == """
       released,series,period,value,base
       2024-02-28,GDP,2022-Q4,98.0,2015
@@ -336,7 +279,7 @@ test "a release counts toward the Nth even if it repeats or omits the period" wi
 }
 
 test "the options combine" with scenarios {
-  with_forecasts(() => {
+  with_bank(samples.for_rates, () => {
     expect output_of("show bank --nth 1 --growth annualized --from 2023-11 --to 2024-Q1 --csv")
       == """
         released,series,period,growth
@@ -354,7 +297,7 @@ test "the count starts at a period's first figure, whatever else had been listed
     "2024-07-02,X,2024-06,11,",
     "2024-07-03,X,2024-05,10,",
   ]
-  with_bank(() => {
+  with_no_bank(() => {
     write_file("late.csv", header + rows.join("\n"))
     expect run_command("import late late.csv").exit_code == 0
     expect output_of("show late --nth 1 --csv") == "{header}{rows[2]}\n{rows[1]}\n"
@@ -369,7 +312,7 @@ test "the count starts at a period's first figure, whatever else had been listed
 }
 
 test "N is any whole number from 1 up, and only for show" with scenarios {
-  with_forecasts(() => {
+  with_bank(samples.for_rates, () => {
     for nth in ["7", "9223372036854775807", "99999999999999999999"] {
       expect output_of("show bank --nth {nth} --csv") == header
     }
@@ -385,36 +328,8 @@ test "N is any whole number from 1 up, and only for show" with scenarios {
 
 const since_header = "released,series,period,value,base,revision\n"
 
-// GDP's 2023-Q3 is revised and put back. JOBS gains a digit, and reinstates one of two withdrawals.
-const rounds = """
-  released,series,period,value,base
-  2024-01-25,GDP,2023-Q2,99.0,2015
-  2024-01-25,GDP,2023-Q3,100.0,2015
-  2024-01-25,GDP,2023-Q4,101.0,2015
-  2024-02-28,GDP,2023-Q3,100.2,2015
-  2024-02-28,GDP,2023-Q4,101.3,2015
-  2024-03-28,GDP,2023-Q3,100.0,2015
-  2024-03-28,GDP,2023-Q4,100.75,2015
-  2024-04-25,GDP,2024-Q1,101.5,2015
-  2024-01-10,JOBS,2023-10,4.0,
-  2024-01-10,JOBS,2023-11,4.1,
-  2024-01-10,JOBS,2023-12,4.2,
-  2024-02-09,JOBS,2023-10,4.00,
-  2024-02-09,JOBS,2023-11,withdrawn,
-  2024-02-09,JOBS,2023-12,withdrawn,
-  2024-03-08,JOBS,2023-12,4.4,
-  """
-
-fn with_rounds(scene: fn()) {
-  scenarios.run(main, autostart: false, files: [("releases.csv", rounds)], () => {
-    expect output_of("import bank releases.csv", started("bank"))
-      == "imported 15 rows of 2 series\n"
-    scene()
-  })
-}
-
 test "--since prints the figures that stand differently, and by how much" with scenarios {
-  with_rounds(() => {
+  with_bank(samples.for_since, () => {
     expect output_of("show bank --since 2024-01-25 --csv") == """
       released,series,period,value,base,revision
       2024-03-28,GDP,2023-Q4,100.75,2015,-0.25
@@ -437,7 +352,7 @@ test "--since prints the figures that stand differently, and by how much" with s
 }
 
 test "--since compares rates as they're printed" with scenarios {
-  with_rounds(() => {
+  with_bank(samples.for_since, () => {
     expect output_of("show bank --since 2024-01-25 --growth period --csv") == """
       released,series,period,growth,revision
       2024-03-28,GDP,2023-Q4,0.75,-0.25
@@ -450,7 +365,7 @@ test "--since compares rates as they're printed" with scenarios {
 }
 
 test "a series that was first released after the --since day is all new" with scenarios {
-  with_rounds(() => {
+  with_bank(samples.for_since, () => {
     expect output_of("show bank GDP --since 2024-01-24 --to 2023-Q3 --csv") == """
       released,series,period,value,base,revision
       2024-01-25,GDP,2023-Q2,99.0,2015,
@@ -463,7 +378,7 @@ test "a series that was first released after the --since day is all new" with sc
 }
 
 test "--since measures a rate's revision across a rebasing, but not a figure's" with scenarios {
-  with_forecasts(() => {
+  with_bank(samples.for_rates, () => {
     expect output_of("show bank GDP --since 2024-03-28 --to 2023-Q4 --csv")
       == "{since_header}2024-04-25,GDP,2023-Q3,80.0,2020,\n2024-04-25,GDP,2023-Q4,81.0,2020,\n"
     expect output_of("show bank GDP --since 2024-03-28 --growth period") == """
@@ -482,7 +397,7 @@ test "--since measures a rate's revision across a rebasing, but not a figure's" 
 
 test "--since has a row where one word replaced another, and none where a word stayed"
     with scenarios {
-  with_forecasts(() => {
+  with_bank(samples.for_rates, () => {
     write_file(
       "words.csv",
       "{header}2024-07-25,GDP,2022-Q4,withdrawn,\n2024-07-25,NET,2024-04,-6,\n",
@@ -496,7 +411,7 @@ test "--since has a row where one word replaced another, and none where a word s
 }
 
 test "--since takes a date up to the --as-of day, only for show and without --nth" with scenarios {
-  with_rounds(() => {
+  with_bank(samples.for_since, () => {
     bank = each("bank", "missing")
     for options in [
       "2024-02-29 --as-of 2024-02-28",
@@ -529,7 +444,7 @@ test "an option that's given twice is a wrong command line" with scenarios {
     ("extract bank --as-of 2024-02-01 -o a --out b", "--out"),
     ("extract bank --as-of 2024-02-01 --out a -oa", "--out"),
   )
-  with_bank(() => {
+  with_bank(samples.basic, () => {
     outcome = run_command(command)
     expect outcome.exit_code == 2 and outcome.stdout == ""
     expect outcome.stderr.contains("{option} was given twice")
@@ -569,7 +484,7 @@ test "no option in a command's help may be given twice" with scenarios {
     ("revisions bank", []),
     ("extract bank", ["--as-of 2024-03-01", "--out a"]),
   )
-  with_bank(() => {
+  with_bank(samples.basic, () => {
     options = options_of(command)
     expect options.is_empty() == command.starts_with("import")
     for option in options {
@@ -585,7 +500,7 @@ test "no option in a command's help may be given twice" with scenarios {
 }
 
 test "an operand may be given twice, even one that looks like an option" with scenarios {
-  with_bank(() => {
+  with_bank(samples.basic, () => {
     expect output_of("import bank july.csv july.csv") == "imported 4 rows of 2 series\n"
     expect run_command("show bank --csv -- --csv --csv") == refused("there's no series --csv")
   })
@@ -594,7 +509,7 @@ test "an operand may be given twice, even one that looks like an option" with sc
 test "an extract refuses a --since day after its own, even if it's empty" with scenarios {
   day = each("2024-02-28", "2020-01-01")
   show = each("show a", "show a --growth period")
-  with_rounds(() => {
+  with_bank(samples.for_since, () => {
     _ = output_of("extract bank --as-of {day} -o a")
     expect output_of("{show} --since {day}").lines().size == 1
     expect run_command("{show} --since 2024-02-29")
@@ -604,8 +519,8 @@ test "an extract refuses a --since day after its own, even if it's empty" with s
 }
 
 test "an extract is the same file as if nothing later had been imported" with scenarios {
-  with_bank(() => {
-    write_file("early.csv", releases.lines()[..5].join("\n"))
+  with_bank(samples.basic, () => {
+    write_file("early.csv", samples.basic.lines()[..5].join("\n"))
     _ = output_of("import early early.csv", started("early"))
     expect output_of("extract bank --as-of 2024-02-28 -o a")
       == "extracted 1 series as of 2024-02-28\n"
@@ -617,7 +532,7 @@ test "an extract is the same file as if nothing later had been imported" with sc
 }
 
 test "an extract from before every release is empty" with scenarios {
-  with_bank(() => {
+  with_bank(samples.basic, () => {
     expect output_of("extract bank --as-of 2024-01-24 -o a")
       == "extracted 0 series as of 2024-01-24\n"
     expect output_of("show a --csv") == header
@@ -627,7 +542,7 @@ test "an extract from before every release is empty" with scenarios {
 }
 
 test "an extract takes no later release, and answers for no later day" with scenarios {
-  with_bank(() => {
+  with_bank(samples.basic, () => {
     _ = output_of("extract bank --as-of 2024-07-05 -o a")
     expect run_command("import a july.csv")
       == refused("GDP: the release of 2024-07-25 is too late for a databank as of 2024-07-05")
@@ -640,7 +555,7 @@ test "an extract takes no later release, and answers for no later day" with scen
 }
 
 test "an empty extract answers for no later day either" with scenarios {
-  with_bank(() => {
+  with_bank(samples.basic, () => {
     _ = output_of("extract bank --as-of 2020-01-01 -o a")
     expect run_command("{each("list", "show")} a --as-of 2024-07-06")
       == refused("the databank is as of 2020-01-01, so it can't tell what was known on 2024-07-06")
@@ -648,7 +563,7 @@ test "an empty extract answers for no later day either" with scenarios {
 }
 
 test "an extract never replaces a file" with scenarios {
-  with_bank(() => {
+  with_bank(samples.basic, () => {
     before = read_file_bytes("bank")
     expect run_command("extract bank --as-of 2024-02-28 -o bank")
       == refused("bank: it already exists")
@@ -657,7 +572,7 @@ test "an extract never replaces a file" with scenarios {
 }
 
 test "importing again, or in another order, gives the same file" with scenarios {
-  with_bank(() => {
+  with_bank(samples.basic, () => {
     _ = output_of("import bank july.csv jobs.csv releases.csv", added("JOBS"))
     _ = output_of("import other jobs.csv july.csv", started("other"))
     _ = output_of("import other releases.csv")
@@ -666,7 +581,7 @@ test "importing again, or in another order, gives the same file" with scenarios 
 }
 
 test "a mistyped databank or series gets a note" with scenarios {
-  with_bank(() => {
+  with_bank(samples.basic, () => {
     expect run_command("import ./bnak july.csv") == CommandResult {
       stdout: "imported 2 rows of 2 series\n",
       stderr: "vintage: note: started a new databank, ./bnak\n",
@@ -684,7 +599,7 @@ test "a mistyped databank or series gets a note" with scenarios {
 
 test "a withdrawal of nothing gets a warning, and hides a figure that's imported later"
     with scenarios {
-  with_bank(() => {
+  with_bank(samples.basic, () => {
     write_file("gone.csv", "{header}2024-08-01,JOBS,2024-06,withdrawn,\n")
     expect run_command("import bank gone.csv") == CommandResult {
       stdout: "imported 1 row of 1 series\n",
@@ -698,7 +613,7 @@ test "a withdrawal of nothing gets a warning, and hides a figure that's imported
 }
 
 test "a release isn't filed under a name that only looks like its series'" with scenarios {
-  with_bank(() => {
+  with_bank(samples.basic, () => {
     before = read_file_bytes("bank")
     write_file("pasted.csv", "{header}2024-08-01,GDP\u{200b},2023-Q4,{each("3.1", "withdrawn")},\n")
     expect run_command("import bank pasted.csv")
@@ -738,7 +653,7 @@ test "however a name is spelled, a withdrawal either hides the figure or is refu
   is_one_import: Bool,
 ) with scenarios {
   second = other else first
-  scenarios.run(main, autostart: false, () => {
+  with_no_bank(() => {
     write_file("figure.csv", "{header}2024-07-01,{first.name()},2024-06,1.0,\n")
     write_file("gone.csv", "{header}2024-08-01,{second.name()},2024-06,withdrawn,\n")
     if not is_one_import { _ = output_of("import bank figure.csv", started("bank")) }
@@ -757,7 +672,7 @@ test "however a name is spelled, a withdrawal either hides the figure or is refu
 
 test "names that a reader can tell apart are different series" with scenarios {
   names = ["PIB réel", "PIB reel", "PIBréel", "pib réel", "M1", "Ml", "M2", "M²"]
-  with_bank(() => {
+  with_bank(samples.basic, () => {
     write_file("all.csv", header + names.map(name => "2024-07-01,{name},2024-06,1,\n").join(""))
     notes = names.sorted().map(name => added(name)).join("")
     expect output_of("import bank all.csv", notes) == "imported 8 rows of 8 series\n"
@@ -777,7 +692,7 @@ test "a refused import stores none of its files" with scenarios {
     ),
     ("2024-08-01,CPI", "bad.csv: a row has a different number of cells than the header, on line 2"),
   )
-  with_bank(() => {
+  with_bank(samples.basic, () => {
     before = read_file_bytes("bank")
     write_file("bad.csv", "{header}{row}\n")
     expect run_command("import bank jobs.csv bad.csv") == refused(message)
@@ -792,7 +707,7 @@ test "ditto marks that would swallow a withdrawal are refused" with scenarios {
     "2024-01-25,GDP,2023-Q4,3.3,,\"\n",
     "2024-02-28,GDP,2023-Q4,withdrawn,,\"\n",
   ]
-  with_bank(() => {
+  with_no_bank(() => {
     write_file("ditto.csv", rows.join(""))
     expect run_command("import all.bank jobs.csv ditto.csv")
       == refused("ditto.csv: line 3: a quote begins a cell that spans lines")
@@ -808,7 +723,7 @@ test "a file that's cut inside its last value or name is refused" with scenarios
     ),
     ("released,period,value,base,series", "\n2024-02-13,2024-01,101.9,2015,CP"),
   )
-  with_bank(() => {
+  with_bank(samples.basic, () => {
     before = read_file_bytes("bank")
     write_file("cut.csv", "{heading}\n{rows}")
     expect run_command("import bank jobs.csv cut.csv")
@@ -828,7 +743,7 @@ test "whole files, a slip and repeated withdrawals are all taken" with scenarios
   repeats = ["2024-03-28", "2024-04-25"].map(
     day => "{day},GDP,2023-Q2,withdrawn,\n{day},GDP,2023-Q4,withdrawn,\n"
   )
-  scenarios.run(main, autostart: false, () => {
+  with_no_bank(() => {
     write_file("whole.csv", "{prices}2024-01-11,CPI,2023-12,2015,101.5\n")
     write_file("notes.csv", noted.join("\n"))
     write_file("slip.csv", "{header}2024-03-28,gdp,2023-Q3,4.8,")
@@ -855,7 +770,7 @@ test "whole files, a slip and repeated withdrawals are all taken" with scenarios
 }
 
 test "a file that's missing, damaged or no databank is refused and left alone" with scenarios {
-  with_bank(() => {
+  with_bank(samples.basic, () => {
     expect run_command("list nothing") == refused("nothing: no such file or folder")
     expect run_command("import july.csv jobs.csv") == refused("july.csv: it isn't a databank")
     var damaged = read_file_bytes("bank") else panic("it was imported")
@@ -867,7 +782,7 @@ test "a file that's missing, damaged or no databank is refused and left alone" w
 }
 
 test "every command refuses a damaged databank, and prints and writes nothing" with scenarios {
-  with_bank(() => {
+  with_bank(samples.basic, () => {
     whole = read_file_bytes("bank") else panic("it was imported")
     for (contents, reason) in [
       // This is in GDP, so a command that asks only for CPI has to notice it too.
@@ -903,7 +818,7 @@ test "a file of the format's first version is still read" with scenarios {
     ac3ce06143332e32199f1f197e4da2027c53c090c1549301199e1fc2ac3ce06243332e3443312e36
     199f1f
     """
-  with_bank(() => {
+  with_no_bank(() => {
     write_file("old", codec.from_hex(hex.replace("\n", "")) else panic("that's hex"))
     expect output_of("show old --csv") == """
       released,series,period,value,base
@@ -923,7 +838,7 @@ test "a file that has two names that look alike is still read, but neither takes
     8b182182b23362c3c05a2ba1022b0809f719c14da1027c53c090c2ac3ce061413119e55e82b23362
     c3c05a2ba1022b0809f719e04da1027c53c090c2ac3ce061413219e55e
     """
-  with_bank(() => {
+  with_no_bank(() => {
     write_file("old", codec.from_hex(hex.replace("\n", "")) else panic("that's hex"))
     expect output_of("show old --csv")
       == "{header}2024-07-01,A,2024-06,1,\n2024-08-01,A\u{200b},2024-06,2,\n"
@@ -935,15 +850,20 @@ test "a file that has two names that look alike is still read, but neither takes
 }
 
 test "whatever fails, an import happens completely or not at all" with scenarios {
-  with_bank(() => check_all_or_nothing("import bank july.csv jobs.csv", reads: ["list bank"]))
+  with_bank(samples.basic, () => check_all_or_nothing("import bank july.csv jobs.csv", reads: [
+    "list bank",
+  ]))
 }
 
 test "whatever fails, a first import leaves a whole databank or none" with scenarios {
-  with_bank(() => check_all_or_nothing("import new july.csv jobs.csv", reads: ["show new"]))
+  with_no_bank(() => check_all_or_nothing("import new july.csv jobs.csv", reads: ["show new"]))
 }
 
 test "whatever fails, an extract is whole or isn't there" with scenarios {
-  with_bank(() => check_all_or_nothing("extract bank --as-of 2024-05-01 -o a", reads: ["list a"]))
+  with_bank(
+    samples.basic,
+    () => check_all_or_nothing("extract bank --as-of 2024-05-01 -o a", reads: ["list a"]),
+  )
 }
 
 table Concurrent | arguments: Str {
@@ -957,7 +877,7 @@ test "two commands at once act as if one ran after the other" (
   first: Concurrent,
   second: Concurrent,
 ) with scenarios {
-  with_bank(() => check_concurrent(first.arguments, second.arguments))
+  with_bank(samples.basic, () => check_concurrent(first.arguments, second.arguments))
 }
 
 test "two commands that compete for a new file or a figure act as if one came first"
@@ -969,14 +889,14 @@ test "two commands that compete for a new file or a figure act as if one came fi
     ("extract bank --as-of 2024-02-28 -o a", "import a july.csv"),
     ("import a july.csv", "extract bank --as-of 2024-02-28 -o a"),
   )
-  with_bank(() => {
+  with_bank(samples.basic, () => {
     write_file("rival.csv", "{header}2024-07-05,JOBS,2024-06,207,\n")
     check_concurrent(first, second)
   })
 }
 
 test "a reader that goes away ends the tool with 141" with scenarios {
-  with_bank(() => {
+  with_bank(samples.basic, () => {
     process = start_command("list bank")
     process.close_output()
     expect process.wait_for_exit(1m) == 141
