@@ -612,6 +612,32 @@ test "a withdrawal of nothing gets a warning, and hides a figure that's imported
   })
 }
 
+test "a release that only repeats a withdrawal gets no warning" with scenarios {
+  // 2023-Q2 never had a figure, and 2023-Q3's has already been withdrawn.
+  repeats = ["2024-05-30", "2024-06-27"].map(
+    day => "{day},GDP,2023-Q2,withdrawn,\n{day},GDP,2023-Q3,withdrawn,\n"
+  )
+  with_bank(samples.basic, () => {
+    write_file("repeats.csv", header + repeats.join(""))
+    expect run_command("import bank repeats.csv") == CommandResult {
+      stdout: "imported 4 rows of 1 series\n",
+      stderr: "vintage: warning: GDP: the release of 2024-05-30 withdraws 2023-Q2, which has no earlier figure\n",
+    }
+
+    expect output_of("show bank --to 2023-Q3 --csv")
+      == "{header}2024-05-30,GDP,2023-Q2,withdrawn,\n2024-04-25,GDP,2023-Q3,withdrawn,\n"
+  })
+}
+
+test "a name in another case starts a series, and revises nothing" with scenarios {
+  with_bank(samples.basic, () => {
+    before = output_of("show bank --csv")
+    write_file("slip.csv", "{header}2024-07-25,gdp,2023-Q4,4.8,")
+    expect output_of("import bank slip.csv", added("gdp")) == "imported 1 row of 1 series\n"
+    expect output_of("show bank --csv") == "{before}2024-07-25,gdp,2023-Q4,4.8,\n"
+  })
+}
+
 test "a release isn't filed under a name that only looks like its series'" with scenarios {
   with_bank(samples.basic, () => {
     before = read_file_bytes("bank")
@@ -715,6 +741,21 @@ test "ditto marks that would swallow a withdrawal are refused" with scenarios {
   })
 }
 
+test "a note may hold a comma or a ditto mark, if it's quoted" with scenarios {
+  rows: List<Text> = [
+    "released,series,period,value,base,note",
+    "2024-01-25,GDP,2023-Q3,4.9,,\"provisional, rounded\"",
+    "2024-01-25,GDP,2023-Q4,3.3,,\"\"\"\"",
+    "2024-02-28,GDP,2023-Q4,withdrawn,,in error",
+  ]
+  with_no_bank(() => {
+    write_file("notes.csv", rows.join("\n"))
+    expect output_of("import bank notes.csv", started("bank")) == "imported 3 rows of 1 series\n"
+    expect output_of("show bank --csv")
+      == "{header}2024-01-25,GDP,2023-Q3,4.9,\n2024-02-28,GDP,2023-Q4,withdrawn,\n"
+  })
+}
+
 test "a file that's cut inside its last value or name is refused" with scenarios {
   (heading, rows) = each(
     (
@@ -732,38 +773,25 @@ test "a file that's cut inside its last value or name is refused" with scenarios
   })
 }
 
-test "whole files, a slip and repeated withdrawals are all taken" with scenarios {
-  prices = "released,series,period,base,value\n2024-01-11,CPI,2023-11,2015,101.2\n"
-  noted: List<Text> = [
-    "released,series,period,value,base,note",
-    "2024-01-25,GDP,2023-Q3,4.9,,\"provisional, rounded\"",
-    "2024-01-25,GDP,2023-Q4,3.3,,\"\"\"\"",
-    "2024-02-28,GDP,2023-Q4,withdrawn,,in error",
-  ]
-  repeats = ["2024-03-28", "2024-04-25"].map(
-    day => "{day},GDP,2023-Q2,withdrawn,\n{day},GDP,2023-Q4,withdrawn,\n"
-  )
+test "a file whose last value has its line ending is taken, beside one with other columns"
+    with scenarios {
   with_no_bank(() => {
-    write_file("whole.csv", "{prices}2024-01-11,CPI,2023-12,2015,101.5\n")
-    write_file("notes.csv", noted.join("\n"))
-    write_file("slip.csv", "{header}2024-03-28,gdp,2023-Q3,4.8,")
-    write_file("repeats.csv", header + repeats.join(""))
-    expect output_of("import all.bank whole.csv notes.csv", started("all.bank"))
-      == "imported 5 rows of 2 series\n"
-    expect output_of("import all.bank slip.csv", added("gdp")) == "imported 1 row of 1 series\n"
-    expect run_command("import all.bank repeats.csv") == CommandResult {
-      stdout: "imported 4 rows of 1 series\n",
-      stderr: "vintage: warning: GDP: the release of 2024-03-28 withdraws 2023-Q2, which has no earlier figure\n",
-    }
+    write_file(
+      "whole.csv",
+      """
+        released,series,period,base,value
+        2024-01-11,CPI,2023-11,2015,101.2
+        2024-01-11,CPI,2023-12,2015,101.5
 
-    expect output_of("show all.bank --csv") == """
+        """,
+    )
+    expect output_of("import bank whole.csv jobs.csv", started("bank"))
+      == "imported 3 rows of 2 series\n"
+    expect output_of("show bank --csv") == """
       released,series,period,value,base
       2024-01-11,CPI,2023-11,101.2,2015
       2024-01-11,CPI,2023-12,101.5,2015
-      2024-03-28,GDP,2023-Q2,withdrawn,
-      2024-01-25,GDP,2023-Q3,4.9,
-      2024-02-28,GDP,2023-Q4,withdrawn,
-      2024-03-28,gdp,2023-Q3,4.8,
+      2024-07-05,JOBS,2024-06,206,
 
       """
   })
