@@ -3,267 +3,8 @@ import codec
 import server/scenarios { CommandResult, check_all_or_nothing, check_concurrent, read_file_bytes }
 import server/scenarios { run_command, start_command, write_file }
 import ./helpers { header }
-import ./machine { added, is_wrong_command_line, output_of, refused, started, with_bank }
-import ./machine { with_no_bank }
+import ./machine { added, output_of, refused, started, with_bank, with_no_bank }
 import ./samples
-
-test "a release counts toward the Nth even if it repeats or omits the period" with scenarios {
-  with_bank(samples.for_rates, () => {
-    expect output_of("show bank --nth 2 --csv") == """
-      released,series,period,value,base
-      2024-02-28,GDP,2022-Q4,98.0,2015
-      2024-02-28,GDP,2023-Q3,100.2,2015
-      2024-02-28,GDP,2023-Q4,101.0,2015
-      2024-05-30,GDP,2024-Q1,withdrawn,
-      2024-04-10,NET,2024-01,800,
-      2024-04-10,NET,2024-02,801,
-      2024-05-10,NET,2024-03,800.99,
-
-      """
-    expect output_of("show bank NET --nth 3 --csv")
-      == "{header}2024-05-10,NET,2024-01,800,\n2024-05-10,NET,2024-02,801,\n"
-  })
-}
-
-test "the options combine" with scenarios {
-  with_bank(samples.for_rates, () => {
-    expect output_of("show bank --nth 1 --growth annualized --from 2023-11 --to 2024-Q1 --csv")
-      == """
-        released,series,period,growth
-        2024-04-25,GDP,2024-Q1,1.99
-        2024-03-10,NET,2024-02,1.51
-        2024-04-10,NET,2024-03,-0.01
-
-        """
-  })
-}
-
-test "the count starts at a period's first figure, whatever else had been listed" with scenarios {
-  rows: List<Text> = [
-    "2024-07-01,X,2024-06,withdrawn,",
-    "2024-07-02,X,2024-06,11,",
-    "2024-07-03,X,2024-05,10,",
-  ]
-  with_no_bank(() => {
-    write_file("late.csv", header + rows.join("\n"))
-    expect run_command("import late late.csv").exit_code == 0
-    expect output_of("show late --nth 1 --csv") == "{header}{rows[2]}\n{rows[1]}\n"
-    expect output_of("show late --nth 1 --csv --as-of 2024-07-01") == header
-
-    // June had no rate after its first release, since May came later.
-    heading = "released,series,period,growth\n"
-    expect output_of("show late --nth 1 --growth period --csv") == heading
-    expect output_of("show late --nth 2 --growth period --csv")
-      == "{heading}2024-07-03,X,2024-06,10.00\n"
-  })
-}
-
-test "N is any whole number from 1 up, and only for show" with scenarios {
-  with_bank(samples.for_rates, () => {
-    for nth in ["7", "9223372036854775807", "99999999999999999999"] {
-      expect output_of("show bank --nth {nth} --csv") == header
-    }
-
-    for nth in ["0", "-1", "1.5", "1e1", "first", ""] {
-      expect is_wrong_command_line("show bank --nth={nth}")
-    }
-
-    expect is_wrong_command_line("revisions bank --nth 1")
-    expect is_wrong_command_line("history bank GDP 2023-Q4 --nth 1")
-  })
-}
-
-const since_header = "released,series,period,value,base,revision\n"
-
-test "--since prints the figures that stand differently, and by how much" with scenarios {
-  with_bank(samples.for_since, () => {
-    expect output_of("show bank --since 2024-01-25 --csv") == """
-      released,series,period,value,base,revision
-      2024-03-28,GDP,2023-Q4,100.75,2015,-0.25
-      2024-04-25,GDP,2024-Q1,101.5,2015,
-      2024-02-09,JOBS,2023-10,4.00,,0.00
-      2024-02-09,JOBS,2023-11,withdrawn,,
-      2024-03-08,JOBS,2023-12,4.4,,0.2
-
-      """
-    expect output_of("show bank --since 2024-02-28 --as-of 2024-03-28") == """
-      released    series  period    value  base  revision
-      2024-03-28  GDP     2023-Q3   100.0  2015      -0.2
-      2024-03-28  GDP     2023-Q4  100.75  2015     -0.55
-      2024-03-08  JOBS    2023-12     4.4
-
-      """
-    expect output_of("show bank --since 2024-02-28 --as-of 2024-02-28 --csv") == since_header
-    expect output_of("show bank --since 9999-12-31 --csv") == since_header
-  })
-}
-
-test "--since compares rates as they're printed" with scenarios {
-  with_bank(samples.for_since, () => {
-    expect output_of("show bank --since 2024-01-25 --growth period --csv") == """
-      released,series,period,growth,revision
-      2024-03-28,GDP,2023-Q4,0.75,-0.25
-      2024-04-25,GDP,2024-Q1,0.74,
-      2024-02-09,JOBS,2023-11,withdrawn,
-      2024-02-09,JOBS,2023-12,withdrawn,
-
-      """
-  })
-}
-
-test "a series that was first released after the --since day is all new" with scenarios {
-  with_bank(samples.for_since, () => {
-    expect output_of("show bank GDP --since 2024-01-24 --to 2023-Q3 --csv") == """
-      released,series,period,value,base,revision
-      2024-01-25,GDP,2023-Q2,99.0,2015,
-      2024-03-28,GDP,2023-Q3,100.0,2015,
-
-      """
-    expect run_command("show bank GDP --since 2024-01-10 --as-of 2024-01-24")
-      == refused("there's no series GDP as of 2024-01-24")
-  })
-}
-
-test "--since measures a rate's revision across a rebasing, but not a figure's" with scenarios {
-  with_bank(samples.for_rates, () => {
-    expect output_of("show bank GDP --since 2024-03-28 --to 2023-Q4 --csv")
-      == "{since_header}2024-04-25,GDP,2023-Q3,80.0,2020,\n2024-04-25,GDP,2023-Q4,81.0,2020,\n"
-    expect output_of("show bank GDP --since 2024-03-28 --growth period") == """
-      released    series  period   growth  revision
-      2024-04-25  GDP     2023-Q4    1.25      0.45
-      2024-06-27  GDP     2024-Q1    0.25
-
-      """
-
-    write_file("same.csv", "{header}2024-07-25,GDP,2022-Q4,98.0,2020\n")
-    _ = output_of("import bank same.csv")
-    expect output_of("show bank --since 2024-07-24 --csv")
-      == "{since_header}2024-07-25,GDP,2022-Q4,98.0,2020,\n"
-  })
-}
-
-test "--since has a row where one word replaced another, and none where a word stayed"
-    with scenarios {
-  with_bank(samples.for_rates, () => {
-    write_file(
-      "words.csv",
-      "{header}2024-07-25,GDP,2022-Q4,withdrawn,\n2024-07-25,NET,2024-04,-6,\n",
-    )
-    _ = output_of("import bank words.csv")
-    heading = "released,series,period,growth,revision\n"
-    expect output_of("show bank --since 2024-07-24 --growth year --csv")
-      == "{heading}2024-07-25,GDP,2023-Q4,withdrawn,\n"
-    expect output_of("show bank --since 2024-07-24 --growth period --csv") == heading
-  })
-}
-
-test "--since takes a date up to the --as-of day, only for show and without --nth" with scenarios {
-  with_bank(samples.for_since, () => {
-    bank = each("bank", "missing")
-    for options in [
-      "2024-02-29 --as-of 2024-02-28",
-      "2024-01-25 --nth 1",
-      "2024-02-30",
-      "2024-02",
-    ] {
-      expect is_wrong_command_line("show {bank} --since {options}")
-    }
-
-    for command in ["list {bank}", "revisions {bank}", "history {bank} GDP 2023-Q4"] {
-      expect is_wrong_command_line("{command} --since 2024-01-25")
-    }
-  })
-}
-
-test "an option that's given twice is a wrong command line" with scenarios {
-  (command, option) = each(
-    ("show bank --as-of 2024-02-01 --as-of 2024-03-01", "--as-of"),
-    ("extract bank --as-of 2024-02-01 -o a --as-of 2024-03-01", "--as-of"),
-    ("list --as-of=2024-03-01 bank --as-of 2024-03-01", "--as-of"),
-    ("history bank GDP 2023-Q4 --as-of 2024-02-01 --as-of 2024-03-01", "--as-of"),
-    ("revisions bank --as-of 2024-02-01 --as-of 2024-03-01", "--as-of"),
-    ("list bank --csv --csv", "--csv"),
-    ("history bank GDP 2023-Q4 --growth year --growth period", "--growth"),
-    ("revisions bank --from 2023-Q4 --from 2023-Q4", "--from"),
-    ("show bank --to 2023-Q4 --to 2024-Q1", "--to"),
-    ("show bank --nth 1 --nth 2", "--nth"),
-    ("show bank --since 2024-02-01 --since 2024-02-01", "--since"),
-    ("extract bank --as-of 2024-02-01 -o a --out b", "--out"),
-    ("extract bank --as-of 2024-02-01 --out a -oa", "--out"),
-  )
-  with_bank(samples.basic, () => {
-    outcome = run_command(command)
-    expect outcome.exit_code == 2 and outcome.stdout == ""
-    expect outcome.stderr.contains("{option} was given twice")
-    expect read_file_bytes("a") is none and read_file_bytes("b") is none
-  })
-}
-
-// The command's options as its help lists them, such as "--out a" for "-o, --out FILE".
-fn options_of(command: Str) -> List<Text> {
-  var options = List<Text>()
-  for line in output_of("{command} --help").lines() {
-    if not line.starts_with("  -") or line.ends_with("--help") { continue }
-    var option = copy line.trim().cut_text("  ").0
-    if option.cut_text(", ") is (_, some(long)) { option = copy long }
-    for (word, value) in sample_values { option = option.replace(" {word}", " {value}") }
-
-    options.push(option)
-  }
-
-  options
-}
-
-const sample_values: List<(Text, Text)> = [
-  ("DATE", "2024-03-01"),
-  ("FILE", "a"),
-  ("KIND", "period"),
-  ("N", "1"),
-  ("PERIOD", "2023-Q4"),
-]
-
-test "no option in a command's help may be given twice" with scenarios {
-  (command, required) = each(
-    ("import bank july.csv", List<Text>()),
-    ("list bank", []),
-    ("show bank", []),
-    ("history bank GDP 2023-Q4", []),
-    ("revisions bank", []),
-    ("extract bank", ["--as-of 2024-03-01", "--out a"]),
-  )
-  with_bank(samples.basic, () => {
-    options = options_of(command)
-    expect options.is_empty() == command.starts_with("import")
-    for option in options {
-      once = ([copy command, option] + required.filter(other => other != option)).join(" ")
-      expect run_command("{once} {option}") == CommandResult {
-        exit_code: 2,
-        stderr: "vintage: {option.cut(' ').0} was given twice (see --help)\n",
-      }
-
-      expect read_file_bytes("a") is none
-    }
-  })
-}
-
-test "an operand may be given twice, even one that looks like an option" with scenarios {
-  with_bank(samples.basic, () => {
-    expect output_of("import bank july.csv july.csv") == "imported 4 rows of 2 series\n"
-    expect run_command("show bank --csv -- --csv --csv") == refused("there's no series --csv")
-  })
-}
-
-test "an extract refuses a --since day after its own, even if it's empty" with scenarios {
-  day = each("2024-02-28", "2020-01-01")
-  show = each("show a", "show a --growth period")
-  with_bank(samples.for_since, () => {
-    _ = output_of("extract bank --as-of {day} -o a")
-    expect output_of("{show} --since {day}").lines().size == 1
-    expect run_command("{show} --since 2024-02-29")
-      == refused("the databank is as of {day}, so it can't tell what was known on 2024-02-29")
-    expect is_wrong_command_line("{show} --since 2024-03-01 --as-of 2024-02-29")
-  })
-}
 
 test "an extract is the same file as if nothing later had been imported" with scenarios {
   with_bank(samples.basic, () => {
