@@ -4,44 +4,55 @@ import ./helpers { header }
 import ./machine { refused }
 import ./main
 
-// There are few of each, so that rows often meet.
-type Day = Int where 1 <= it <= 6
-type Position = Int where 0 <= it <= 2
+// There are few days and series, so that rows often meet.
+const last_day = 6
+type Day = Int where 1 <= it <= last_day
 
-const months: [Str] = ["2023-12", "2024-01", "2024-02"]
-const quarters: [Str] = ["2023-Q3", "2023-Q4", "2024-Q1"]
+const series_names: [Str] = ["A", "B"]
 
-table Value | digits: Str | hundredths: Int | base: Str {
-  low       | "1.5"       | 150             | "2015"
-  padded    | "1.50"      | 150             | "2015"
-  high      | "2.25"      | 225             | "2015"
-  rebased   | "1.5"       | 150             | "2020"
-  negative  | "-.75"      | -75             | "2020"
-  withdrawn | "withdrawn" | 0               | ""
+type CrowdedPeriod = Int where 0 <= it <= 2
+
+const crowded_months: [Str] = ["2023-12", "2024-01", "2024-02"]
+const crowded_quarters: [Str] = ["2023-Q3", "2023-Q4", "2024-Q1"]
+
+table CrowdedValue | digits: Str | hundredths: Int | base: Str {
+  low              | "1.5"       | 150             | "2015"
+  padded           | "1.50"      | 150             | "2015"
+  high             | "2.25"      | 225             | "2015"
+  rebased          | "1.5"       | 150             | "2020"
+  negative         | "-.75"      | -75             | "2020"
+  withdrawn        | "withdrawn" | 0               | ""
 }
 
-data Kind { is_quarterly: Bool, has_base: Bool }
+// What all the rows of a series have in common.
+data Shape { is_quarterly: Bool, has_base: Bool }
 
-// A row is of its series' kind, except when its `slip` is one of these two.
+// A row is of its series' shape, except when its `slip` is one of these two.
 type Slip = Int where 0 <= it <= 24
 const wrong_frequency = 11
 const wrong_base = 13
 
-data Draw { day: Day, is_second_series: Bool, position: Position, value: Value, slip: Slip }
+data CrowdedRow {
+  day: Day,
+  is_second_series: Bool,
+  at: CrowdedPeriod,
+  value: CrowdedValue,
+  slip: Slip,
+}
 
 // Generated lists are mostly short, which would seldom give one figure three releases.
-type Imports = [[Draw; 2]; 24]
+type Imports = [[CrowdedRow; 2]; 24]
 
 data Row { day: Day, name: Text, period: Text, digits: Text, hundredths: Int, base: Text }
 
-fn Draw.row(self, kinds: [Kind; 2]) -> Row {
-  kind = if @is_second_series { kinds[1] } else { kinds[0] }
-  is_quarterly = kind.is_quarterly != (@slip == wrong_frequency)
-  has_base = kind.has_base != (@slip == wrong_base)
+fn CrowdedRow.row(self, shapes: [Shape; 2]) -> Row {
+  shape = if @is_second_series { shapes[1] } else { shapes[0] }
+  is_quarterly = shape.is_quarterly != (@slip == wrong_frequency)
+  has_base = shape.has_base != (@slip == wrong_base)
   Row {
     day: @day,
     name: if @is_second_series { "B" } else { "A" },
-    period: if is_quarterly { quarters[@position] } else { months[@position] },
+    period: if is_quarterly { crowded_quarters[@at] } else { crowded_months[@at] },
     digits: @value.digits,
     hundredths: @value.hundredths,
     base: if has_base { @value.base } else { "" },
@@ -49,6 +60,9 @@ fn Draw.row(self, kinds: [Kind; 2]) -> Row {
 }
 
 fn date_of(day: Day) -> Text { "2024-05-0{day}" }
+
+// A row of `show` or `history` begins with its date.
+const date_width = "2024-05-01".size
 
 fn frequency_of(period: Str) -> Str {
   if period.contains("Q") { "quarterly" } else { "monthly" }
@@ -59,6 +73,16 @@ fn Row.is_withdrawal(self) -> Bool { @digits == "withdrawn" }
 fn Row.line(self) -> Text { "{date_of(@day)},{@name},{@period},{@digits},{@base}\n" }
 
 fn csv_of(rows: [Row]) -> Text { header + rows.map(row => row.line()).join("") }
+
+fn released_by(rows: [Row], day: Day) -> List<Row> { rows.filter(row => row.day <= day) }
+
+// Runs a test's commands on a machine where these rows have been imported into `bank`.
+fn with_bank_of(rows: [Row], scene: fn()) {
+  scenarios.run(main.main, autostart: false, files: [("in.csv", csv_of(rows))], () => {
+    expect run_command("import bank in.csv").exit_code == 0
+    scene()
+  })
+}
 
 // Whether two rows can't be in one databank.
 fn clash(a: Row, b: Row) -> Bool {
@@ -82,7 +106,7 @@ fn changes(rows: [Row], name: Str, period: Str) -> List<Row> {
 
 fn standing(rows: [Row]) -> List<Row> {
   var found = List<Row>()
-  for name in ["A", "B"] {
+  for name in series_names {
     for period in periods_of(rows) { found.push(changes(rows, name, period).last() else continue) }
   }
 
@@ -148,7 +172,7 @@ fn summary_of(revisions: [Difference]) -> Text {
 
 fn revisions_of(rows: [Row]) -> Text {
   var printed = "series,base,measure,count,mean,mean_abs,median_abs,largest,largest_in\n"
-  for name in ["A", "B"] {
+  for name in series_names {
     for base in ["", "2015", "2020"] {
       for measure in ["step", "total"] {
         revisions = measured(rows, name, measure).filter(revision => revision.base == base)
@@ -181,7 +205,7 @@ fn history_of(events: [Row]) -> Text {
 
 fn directory_of(rows: [Row]) -> Text {
   var printed = "series,frequency,from,to,releases,first_release,last_release\n"
-  for name in ["A", "B"] {
+  for name in series_names {
     own = rows.filter(row => row.name == name)
     if own.is_empty() { continue }
     periods = own.map(row => row.period).sorted()
@@ -198,13 +222,13 @@ fn printing(stdout: Text) -> CommandResult { CommandResult { stdout } }
 // Runs every report on a file that should hold these rows, as of a day or else in full. A refusal
 // is compared whole too, since it could give away a later release.
 fn check_reports(file: Str, held: [Row], day: Day?) {
-  rows = held.filter(row => row.day <= (day else row.day))
+  rows = released_by(held, day else last_day)
   source = "{file} --csv{day.map(last => " --as-of {date_of(last)}") else ""}"
   as_of = day.map(last => " as of {date_of(last)}") else ""
   expect run_command("list {source}") == printing(directory_of(rows))
   expect run_command("show {source}") == printing(csv_of(standing(rows)))
   expect run_command("revisions {source}") == printing(revisions_of(rows))
-  for name in ["A", "B"] {
+  for name in series_names {
     own = rows.filter(row => row.name == name)
     if own.is_empty() {
       for command in [
@@ -221,7 +245,7 @@ fn check_reports(file: Str, held: [Row], day: Day?) {
     expect run_command("show {source} {name}") == printing(csv_of(standing(own)))
     expect run_command("revisions {source} {name}") == printing(revisions_of(own))
     frequency = frequency_of(own[0].period)
-    for period in months + quarters {
+    for period in crowded_months + crowded_quarters {
       events = changes(own, name, period)
       expected = if frequency_of(period) != frequency {
         refused("{name} is {frequency}, so it has no period {period}")
@@ -248,7 +272,7 @@ fn warnings_of(rows: [Row], held: [Row]) -> Set<Text> {
 // What an import has to say that it started.
 fn notes_of(file: Str, had_file: Bool, held: [Row], rows: [Row]) -> List<Text> {
   if not had_file { return ["vintage: note: started a new databank, {file}"] }
-  ["A", "B"]
+  series_names
     .filter(name => rows.any(row => row.name == name) and not held.any(row => row.name == name))
     .map(name => "vintage: note: {name} is a new series")
 }
@@ -258,7 +282,7 @@ fn check_import(file: Str, edit held: List<Row>, rows: [Row], day: Day?) {
   before = read_file_bytes(file)
   write_file("in.csv", csv_of(rows))
   outcome = run_command("import {file} in.csv")
-  if contradicts_itself(held + rows) or rows.any(row => row.day > (day else row.day)) {
+  if contradicts_itself(held + rows) or rows.any(row => row.day > (day else last_day)) {
     expect outcome.exit_code == 1 and outcome.stdout == "" and read_file_bytes(file) == before
     expect not outcome.stderr.contains("note:")
     return
@@ -276,11 +300,11 @@ fn check_import(file: Str, edit held: List<Row>, rows: [Row], day: Day?) {
 }
 
 // Makes the file `bank`, and returns the rows that it took.
-fn make_bank(kinds: [Kind; 2], imports: [[Draw; 2]]) -> List<Row> {
+fn make_bank(shapes: [Shape; 2], imports: [[CrowdedRow; 2]]) -> List<Row> {
   var held = List<Row>()
   check_import("bank", edit held, [], none)
   for draws in imports {
-    check_import("bank", edit held, draws.map(draw => draw.row(kinds)), none)
+    check_import("bank", edit held, draws.map(draw => draw.row(shapes)), none)
   }
 
   held
@@ -294,12 +318,15 @@ fn check_extract_is_of(known: [Row], day: Day) {
   expect read_file_bytes("again") == read_file_bytes("extract")
 }
 
-test "every command agrees with a plain list of rows" (kinds: [Kind; 2], imports: Imports, day: Day)
-    with scenarios {
+test "every command agrees with a plain list of rows" (
+  shapes: [Shape; 2],
+  imports: Imports,
+  day: Day,
+) with scenarios {
   set_time_limit(120s)
   scenarios.run(main.main, autostart: false, () => {
-    held = make_bank(kinds, imports)
-    known = held.filter(row => row.day <= day)
+    held = make_bank(shapes, imports)
+    known = released_by(held, day)
     expect run_command("extract bank --as-of {date_of(day)} -o extract").exit_code == 0
     check_reports("bank", held, none)
     check_reports("bank", held, day)
@@ -310,24 +337,24 @@ test "every command agrees with a plain list of rows" (kinds: [Kind; 2], imports
 
 // The bank is small, so that a series is often missing from the extract, or from a day before it.
 test "an extract that's imported into agrees with a plain list of rows" (
-  kinds: [Kind; 2],
-  earlier: [[Draw; 2]; 3],
-  later: [Draw; 12],
+  shapes: [Shape; 2],
+  earlier: [[CrowdedRow; 2]; 3],
+  later: [CrowdedRow; 12],
   day: Day,
 ) with scenarios {
   set_time_limit(120s)
   scenarios.run(main.main, autostart: false, () => {
-    held = make_bank(kinds, earlier)
+    held = make_bank(shapes, earlier)
     check_reports("bank", held, day)
     expect run_command("extract bank --as-of {date_of(day)} -o extract").exit_code == 0
-    var known = held.filter(row => row.day <= day)
-    for draw in later { check_import("extract", edit known, [draw.row(kinds)], day) }
+    var known = released_by(held, day)
+    for draw in later { check_import("extract", edit known, [draw.row(shapes)], day) }
 
     check_reports("extract", known, none)
     check_extract_is_of(known, day)
     for asked in 1..=day { check_reports("extract", known, asked) }
 
-    if day == 6 { return }
+    if day == last_day { return }
     (last, next) = (date_of(day), date_of(day + 1))
     for command in ["list", "show", "revisions", "history", "extract -o later"] {
       operands = if command == "history" { "extract A 2024-01" } else { "extract" }
@@ -340,45 +367,51 @@ test "an extract that's imported into agrees with a plain list of rows" (
 // The rest of this file is about the options that choose what `show`, `history` and `revisions`
 // print. Its series are longer, with neighbors, gaps and periods that are a year apart.
 
-type Place = Int where 0 <= it <= 4
-type Count = Int where 1 <= it <= 5
+type SpreadPeriod = Int where 0 <= it <= 4
+type SmallNth = Int where 1 <= it <= 5
 
 const spread_months: [Str] = ["2023-01", "2023-12", "2024-01", "2024-02", "2024-04"]
 const spread_quarters: [Str] = ["2023-Q1", "2023-Q3", "2023-Q4", "2024-Q1", "2024-Q2"]
 
 // The rates from 1.6 to its neighbors are ties.
-table Level | digits: Str | hundredths: Int {
-  even      | "1.6"       | 160
-  padded    | "+1.60"     | 160
-  above     | "1.61"      | 161
-  higher    | "1.63"      | 163
-  below     | "1.59"      | 159
-  far       | "5.00"      | 500
-  zero      | "-0.0"      | 0
-  negative  | "-.75"      | -75
-  withdrawn | "withdrawn" | 0
+table SpreadValue | digits: Str | hundredths: Int {
+  even            | "1.6"       | 160
+  padded          | "+1.60"     | 160
+  above           | "1.61"      | 161
+  higher          | "1.63"      | 163
+  below           | "1.59"      | 159
+  far             | "5.00"      | 500
+  zero            | "-0.0"      | 0
+  negative        | "-.75"      | -75
+  withdrawn       | "withdrawn" | 0
 }
 
-data Listing { day: Day, place: Place, level: Level, is_rebased: Bool }
+data SpreadRow { day: Day, at: SpreadPeriod, value: SpreadValue, is_rebased: Bool }
 
 // The rows of one series, without any that would contradict an earlier one.
-fn rows_of(name: Str, kind: Kind, listings: [Listing]) -> List<Row> {
+fn spread_rows(name: Str, shape: Shape, draws: [SpreadRow]) -> List<Row> {
   var rows = List<Row>()
-  for Listing { day, place, level, is_rebased } in listings {
-    period = if kind.is_quarterly { spread_quarters[place] } else { spread_months[place] }
+  for SpreadRow { day, at, value, is_rebased } in draws {
+    period = if shape.is_quarterly { spread_quarters[at] } else { spread_months[at] }
     if rows.any(row => row.day == day and row.period == period) { continue }
-    has_base = kind.has_base and level != :withdrawn
+    has_base = shape.has_base and value != :withdrawn
     base = if not has_base { "" } else if is_rebased { "2020" } else { "2015" }
-    rows.push(Row { day, name, period, digits: level.digits, hundredths: level.hundredths, base })
+    rows.push(Row { day, name, period, digits: value.digits, hundredths: value.hundredths, base })
   }
 
   rows
 }
 
-data End { is_quarter: Bool, place: Place }
+data BusySeries { shape: Shape, draws: [SpreadRow; 24] }
+data SparseSeries { shape: Shape, draws: [SpreadRow; 7] }
+
+fn BusySeries.rows(self) -> List<Row> { spread_rows("A", @shape, @draws) }
+fn SparseSeries.rows(self) -> List<Row> { spread_rows("B", @shape, @draws) }
+
+data End { is_quarter: Bool, at: SpreadPeriod }
 
 fn End.text(self) -> Str {
-  if @is_quarter { spread_quarters[@place] } else { spread_months[@place] }
+  if @is_quarter { spread_quarters[@at] } else { spread_months[@at] }
 }
 
 // The first and the last month of a period, as in 2024-01.
@@ -393,7 +426,7 @@ fn months_of(period: Str) -> (Text, Text) {
   }
 }
 
-data Ends { from: End?, to: End? }
+data Ends { from: End? = none, to: End? = none }
 
 fn Ends.options(self) -> Text {
   (@from.map(end => " --from {end.text()}") else "")
@@ -402,6 +435,7 @@ fn Ends.options(self) -> Text {
 
 fn Ends.first_month(self) -> Text { months_of(@from?.text() else "0000-01").0 }
 fn Ends.last_month(self) -> Text { months_of(@to?.text() else "9999-12").1 }
+fn Ends.is_backward(self) -> Bool { @last_month() < @first_month() }
 
 fn Ends.keep(self, period: Str) -> Bool {
   (first, last) = months_of(period)
@@ -455,7 +489,7 @@ fn rate_on(rows: [Row], name: Str, period: Str, growth: Str, day: Day) -> Rate? 
 // It tries every day, whether or not there was a release.
 fn rate_changes(rows: [Row], name: Str, period: Str, growth: Str) -> List<Rate> {
   var rates = List<Rate>()
-  for day in 1..=6 {
+  for day in 1..=last_day {
     rates.push(rate_on(rows, name, period, growth, day) else continue)
   }
 
@@ -521,7 +555,7 @@ fn rates_of(rows: [Row], growth: Str, ends: Ends, nth: Int? = none) -> Text {
 
 fn rate_revisions_of(rows: [Row], growth: Str, ends: Ends) -> Text {
   var printed = "series,base,measure,count,mean,mean_abs,median_abs,largest,largest_in\n"
-  for name in ["A", "B"] {
+  for name in series_names {
     var steps = List<Difference>(), totals = List<Difference>()
     for period in periods_of(rows).filter(period => ends.keep(period)) {
       rates = rate_changes(rows, name, period, growth)
@@ -550,7 +584,7 @@ fn check_options(source: Str, rows: [Row], ends: Ends, nth: Int) {
   }
 
   ranged = "{source}{ends.options()}"
-  if ends.last_month() < ends.first_month() {
+  if ends.is_backward() {
     for command in ["show", "revisions"] { expect run_command("{command} {ranged}").exit_code == 2 }
     return
   }
@@ -569,25 +603,18 @@ fn check_options(source: Str, rows: [Row], ends: Ends, nth: Int) {
 }
 
 test "every option agrees with a plain list of rows" (
-  kinds: [Kind; 2],
-  busy: [Listing; 24],
-  sparse: [Listing; 7],
+  busy: BusySeries,
+  sparse: SparseSeries,
   ends: Ends,
-  nth: Count,
+  nth: SmallNth,
   day: Day,
 ) with scenarios {
   set_time_limit(120s)
-  held = rows_of("A", kinds[0], busy) + rows_of("B", kinds[1], sparse)
-  scenarios.run(main.main, autostart: false, files: [("in.csv", csv_of(held))], () => {
-    expect run_command("import bank in.csv").exit_code == 0
-    check_options("bank --csv", held, Ends { from: none, to: none }, nth)
+  held = busy.rows() + sparse.rows()
+  with_bank_of(held, () => {
+    check_options("bank --csv", held, Ends {}, nth)
     check_options("bank --csv", held, ends, nth)
-    check_options(
-      "bank --csv --as-of {date_of(day)}",
-      held.filter(row => row.day <= day),
-      ends,
-      nth,
-    )
+    check_options("bank --csv --as-of {date_of(day)}", released_by(held, day), ends, nth)
   })
 }
 
@@ -625,7 +652,7 @@ fn changed_rates_of(rows: [Row], growth: Str, ends: Ends, since: Day) -> Text {
 // `source` names the file, any series, and the day that these rows were known by.
 fn check_since(source: Str, rows: [Row], ends: Ends, since: Day) {
   command = "show {source}{ends.options()} --since {date_of(since)} --csv"
-  if ends.last_month() < ends.first_month() {
+  if ends.is_backward() {
     expect run_command(command).exit_code == 2
     return
   }
@@ -638,45 +665,40 @@ fn check_since(source: Str, rows: [Row], ends: Ends, since: Day) {
 }
 
 test "--since agrees with a plain list of rows" (
-  kinds: [Kind; 2],
-  busy: [Listing; 24],
-  sparse: [Listing; 7],
+  busy: BusySeries,
+  sparse: SparseSeries,
   ends: Ends,
   day: Day,
 ) with scenarios {
   set_time_limit(120s)
-  held = rows_of("A", kinds[0], busy) + rows_of("B", kinds[1], sparse)
-  known = held.filter(row => row.day <= day)
-  open = Ends { from: none, to: none }
-  scenarios.run(main.main, autostart: false, files: [("in.csv", csv_of(held))], () => {
-    expect run_command("import bank in.csv").exit_code == 0
+  held = busy.rows() + sparse.rows()
+  known = released_by(held, day)
+  with_bank_of(held, () => {
     expect run_command("extract bank --as-of {date_of(day)} -o extract").exit_code == 0
-    for since in 1..=6 {
-      check_since("bank", held, open, since)
+    for since in 1..=last_day {
+      check_since("bank", held, Ends {}, since)
       check_since("bank A", held.filter(row => row.name == "A"), ends, since)
     }
 
     for since in 1..=day {
-      check_since("bank --as-of {date_of(day)}", known, open, since)
+      check_since("bank --as-of {date_of(day)}", known, Ends {}, since)
       check_since("extract", known, ends, since)
     }
   })
 }
 
+const growth_options: [Str] = ["", " --growth period", " --growth year", " --growth annualized"]
+
 // This is what people did by hand, so it doesn't share the model's reading of the rules.
-test "--since has just the rows that differ between two runs of show" (
-  kind: Kind,
-  listings: [Listing; 24],
-  since: Day,
-) with scenarios {
+test "--since has just the rows that differ between two runs of show" (busy: BusySeries, since: Day)
+    with scenarios {
   set_time_limit(120s)
-  held = rows_of("A", kind, listings)
-  scenarios.run(main.main, autostart: false, files: [("in.csv", csv_of(held))], () => {
-    expect run_command("import bank in.csv").exit_code == 0
-    for growth in ["", " --growth period", " --growth year", " --growth annualized"] {
+  with_bank_of(busy.rows(), () => {
+    for growth in growth_options {
       show = "show bank --csv{growth}"
       earlier = printed_rows("{show} --as-of {date_of(since)}")
-      changed = printed_rows(show).filter(row => earlier.all(other => other[10..] != row[10..]))
+      changed = printed_rows(show)
+        .filter(row => earlier.all(other => other[date_width..] != row[date_width..]))
       expect printed_rows("{show} --since {date_of(since)}").map(row => copy row.cut_last(',').0)
         == changed
     }
@@ -691,32 +713,27 @@ fn printed_rows(command: Str) -> List<Text> {
 
 // This one uses no model, so it doesn't share a model's reading of the rules.
 test "a row is the same in a databank that has nothing released after its day" (
-  kind: Kind,
-  listings: [Listing; 24],
-  nth: Count,
+  busy: BusySeries,
+  nth: SmallNth,
   day: Day,
 ) with scenarios {
   set_time_limit(120s)
-  held = rows_of("A", kind, listings)
-  scenarios.run(main.main, autostart: false, () => {
-    write_file("all.csv", csv_of(held))
-    write_file("early.csv", csv_of(held.filter(row => row.day <= day)))
-    for bank in ["all", "early"] {
-      expect run_command("import {bank} {bank}.csv").exit_code == 0
-    }
-
-    for growth in ["", " --growth period", " --growth year", " --growth annualized"] {
-      expect rows_by(day, "show early{growth}").has_all(rows_by(day, "show all{growth}"))
+  held = busy.rows()
+  with_bank_of(held, () => {
+    write_file("early.csv", csv_of(released_by(held, day)))
+    expect run_command("import early early.csv").exit_code == 0
+    for growth in growth_options {
+      expect rows_by(day, "show early{growth}").has_all(rows_by(day, "show bank{growth}"))
       expect rows_by(day, "show early --nth {nth}{growth}")
-        == rows_by(day, "show all --nth {nth}{growth}")
+        == rows_by(day, "show bank --nth {nth}{growth}")
       for since in 1..=day {
         options = "--since {date_of(since)}{growth}"
-        expect rows_by(day, "show early {options}").has_all(rows_by(day, "show all {options}"))
+        expect rows_by(day, "show early {options}").has_all(rows_by(day, "show bank {options}"))
       }
 
       for period in periods_of(held) {
         expect rows_by(day, "history early A {period}{growth}")
-          == rows_by(day, "history all A {period}{growth}")
+          == rows_by(day, "history bank A {period}{growth}")
       }
     }
   })
@@ -726,5 +743,7 @@ test "a row is the same in a databank that has nothing released after its day" (
 fn rows_by(day: Day, command: Str) -> Set<Text> {
   outcome = run_command("{command} --csv")
   expect outcome.exit_code == 0 or outcome.stderr.contains(" no ")
-  Set.of(outcome.stdout.lines().filter(line => line[..10] <= date_of(day)).map(line => copy line))
+  Set.of(
+    outcome.stdout.lines().filter(line => line[..date_width] <= date_of(day)).map(line => copy line)
+  )
 }
