@@ -38,6 +38,8 @@ pub fn started(bank: Str) -> Text { "vintage: note: started a new databank, {ban
 
 pub fn added(name: Str) -> Text { "vintage: note: {name} is a new series\n" }
 
+pub fn printing(stdout: Text) -> CommandResult { CommandResult { stdout } }
+
 pub fn refused(message: Str) -> CommandResult {
   CommandResult { exit_code: 1, stderr: "vintage: {message}\n" }
 }

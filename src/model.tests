@@ -1,88 +1,11 @@
 // Compares the whole program with a plain list of the rows that it has accepted.
-import server/scenarios { CommandResult, read_file_bytes, run_command, write_file }
-import ./helpers { header }
-import ./machine { refused }
-import ./main
-
-// There are few days and series, so that rows often meet.
-const last_day = 6
-type Day = Int where 1 <= it <= last_day
-
-const series_names: [Str] = ["A", "B"]
-
-type CrowdedPeriod = Int where 0 <= it <= 2
-
-const crowded_months: [Str] = ["2023-12", "2024-01", "2024-02"]
-const crowded_quarters: [Str] = ["2023-Q3", "2023-Q4", "2024-Q1"]
-
-table CrowdedValue | digits: Str | hundredths: Int | base: Str {
-  low              | "1.5"       | 150             | "2015"
-  padded           | "1.50"      | 150             | "2015"
-  high             | "2.25"      | 225             | "2015"
-  rebased          | "1.5"       | 150             | "2020"
-  negative         | "-.75"      | -75             | "2020"
-  withdrawn        | "withdrawn" | 0               | ""
-}
-
-// What all the rows of a series have in common.
-data Shape { is_quarterly: Bool, has_base: Bool }
-
-// A row is of its series' shape, except when its `slip` is one of these two.
-type Slip = Int where 0 <= it <= 24
-const wrong_frequency = 11
-const wrong_base = 13
-
-data CrowdedRow {
-  day: Day,
-  is_second_series: Bool,
-  at: CrowdedPeriod,
-  value: CrowdedValue,
-  slip: Slip,
-}
-
-// Generated lists are mostly short, which would seldom give one figure three releases.
-type Imports = [[CrowdedRow; 2]; 24]
-
-data Row { day: Day, name: Text, period: Text, digits: Text, hundredths: Int, base: Text }
-
-fn CrowdedRow.row(self, shapes: [Shape; 2]) -> Row {
-  shape = if @is_second_series { shapes[1] } else { shapes[0] }
-  is_quarterly = shape.is_quarterly != (@slip == wrong_frequency)
-  has_base = shape.has_base != (@slip == wrong_base)
-  Row {
-    day: @day,
-    name: if @is_second_series { "B" } else { "A" },
-    period: if is_quarterly { crowded_quarters[@at] } else { crowded_months[@at] },
-    digits: @value.digits,
-    hundredths: @value.hundredths,
-    base: if has_base { @value.base } else { "" },
-  }
-}
-
-fn date_of(day: Day) -> Text { "2024-05-0{day}" }
-
-// A row of `show` or `history` begins with its date.
-const date_width = "2024-05-01".size
-
-fn frequency_of(period: Str) -> Str {
-  if period.contains("Q") { "quarterly" } else { "monthly" }
-}
-
-fn Row.is_withdrawal(self) -> Bool { @digits == "withdrawn" }
-
-fn Row.line(self) -> Text { "{date_of(@day)},{@name},{@period},{@digits},{@base}\n" }
-
-fn csv_of(rows: [Row]) -> Text { header + rows.map(row => row.line()).join("") }
-
-fn released_by(rows: [Row], day: Day) -> List<Row> { rows.filter(row => row.day <= day) }
-
-// Runs a test's commands on a machine where these rows have been imported into `bank`.
-fn with_bank_of(rows: [Row], scene: fn()) {
-  scenarios.run(main.main, autostart: false, files: [("in.csv", csv_of(rows))], () => {
-    expect run_command("import bank in.csv").exit_code == 0
-    scene()
-  })
-}
+import server/scenarios { read_file_bytes, run_command, write_file }
+import /src/machine { printing, refused }
+import /src/main
+import /src/properties/draws { BusySeries, CrowdedRow, Ends, Imports, Shape, SmallNth }
+import /src/properties/draws { SparseSeries, crowded_months, crowded_quarters }
+import /src/properties/rows { Day, Row, csv_of, date_of, frequency_of, last_day, periods_of }
+import /src/properties/rows { released_by, series_names, with_bank_of }
 
 // Whether two rows can't be in one databank.
 fn clash(a: Row, b: Row) -> Bool {
@@ -93,8 +16,6 @@ fn clash(a: Row, b: Row) -> Bool {
 }
 
 fn contradicts_itself(rows: [Row]) -> Bool { rows.any(a => rows.any(b => clash(a, b))) }
-
-fn periods_of(rows: [Row]) -> List<Text> { Set.of(rows.map(row => row.period)).keys().sorted() }
 
 // The rows that changed one figure, oldest first.
 fn changes(rows: [Row], name: Str, period: Str) -> List<Row> {
@@ -216,8 +137,6 @@ fn directory_of(rows: [Row]) -> Text {
 
   printed
 }
-
-fn printing(stdout: Text) -> CommandResult { CommandResult { stdout } }
 
 // Runs every report on a file that should hold these rows, as of a day or else in full. A refusal
 // is compared whole too, since it could give away a later release.
@@ -364,56 +283,6 @@ test "an extract that's imported into agrees with a plain list of rows" (
   })
 }
 
-// The rest of this file is about the options that choose what `show`, `history` and `revisions`
-// print. Its series are longer, with neighbors, gaps and periods that are a year apart.
-
-type SpreadPeriod = Int where 0 <= it <= 4
-type SmallNth = Int where 1 <= it <= 5
-
-const spread_months: [Str] = ["2023-01", "2023-12", "2024-01", "2024-02", "2024-04"]
-const spread_quarters: [Str] = ["2023-Q1", "2023-Q3", "2023-Q4", "2024-Q1", "2024-Q2"]
-
-// The rates from 1.6 to its neighbors are ties.
-table SpreadValue | digits: Str | hundredths: Int {
-  even            | "1.6"       | 160
-  padded          | "+1.60"     | 160
-  above           | "1.61"      | 161
-  higher          | "1.63"      | 163
-  below           | "1.59"      | 159
-  far             | "5.00"      | 500
-  zero            | "-0.0"      | 0
-  negative        | "-.75"      | -75
-  withdrawn       | "withdrawn" | 0
-}
-
-data SpreadRow { day: Day, at: SpreadPeriod, value: SpreadValue, is_rebased: Bool }
-
-// The rows of one series, without any that would contradict an earlier one.
-fn spread_rows(name: Str, shape: Shape, draws: [SpreadRow]) -> List<Row> {
-  var rows = List<Row>()
-  for SpreadRow { day, at, value, is_rebased } in draws {
-    period = if shape.is_quarterly { spread_quarters[at] } else { spread_months[at] }
-    if rows.any(row => row.day == day and row.period == period) { continue }
-    has_base = shape.has_base and value != :withdrawn
-    base = if not has_base { "" } else if is_rebased { "2020" } else { "2015" }
-    rows.push(Row { day, name, period, digits: value.digits, hundredths: value.hundredths, base })
-  }
-
-  rows
-}
-
-data BusySeries { shape: Shape, draws: [SpreadRow; 24] }
-data SparseSeries { shape: Shape, draws: [SpreadRow; 7] }
-
-fn BusySeries.rows(self) -> List<Row> { spread_rows("A", @shape, @draws) }
-fn SparseSeries.rows(self) -> List<Row> { spread_rows("B", @shape, @draws) }
-
-data End { is_quarter: Bool, at: SpreadPeriod }
-
-fn End.text(self) -> Str {
-  if @is_quarter { spread_quarters[@at] } else { spread_months[@at] }
-}
-
 // The first and the last month of a period, as in 2024-01.
 fn months_of(period: Str) -> (Text, Text) {
   year = period[..4]
@@ -424,13 +293,6 @@ fn months_of(period: Str) -> (Text, Text) {
     "Q4" => ("{year}-10", "{year}-12")
     else => (period, period)
   }
-}
-
-data Ends { from: End? = none, to: End? = none }
-
-fn Ends.options(self) -> Text {
-  (@from.map(end => " --from {end.text()}") else "")
-    + (@to.map(end => " --to {end.text()}") else "")
 }
 
 fn Ends.first_month(self) -> Text { months_of(@from?.text() else "0000-01").0 }
@@ -685,65 +547,4 @@ test "--since agrees with a plain list of rows" (
       check_since("extract", known, ends, since)
     }
   })
-}
-
-const growth_options: [Str] = ["", " --growth period", " --growth year", " --growth annualized"]
-
-// This is what people did by hand, so it doesn't share the model's reading of the rules.
-test "--since has just the rows that differ between two runs of show" (busy: BusySeries, since: Day)
-    with scenarios {
-  set_time_limit(120s)
-  with_bank_of(busy.rows(), () => {
-    for growth in growth_options {
-      show = "show bank --csv{growth}"
-      earlier = printed_rows("{show} --as-of {date_of(since)}")
-      changed = printed_rows(show)
-        .filter(row => earlier.all(other => other[date_width..] != row[date_width..]))
-      expect printed_rows("{show} --since {date_of(since)}").map(row => copy row.cut_last(',').0)
-        == changed
-    }
-  })
-}
-
-fn printed_rows(command: Str) -> List<Text> {
-  outcome = run_command(command)
-  expect outcome.exit_code == 0
-  outcome.stdout.lines()[1..].map(line => copy line)
-}
-
-// This one uses no model, so it doesn't share a model's reading of the rules.
-test "a row is the same in a databank that has nothing released after its day" (
-  busy: BusySeries,
-  nth: SmallNth,
-  day: Day,
-) with scenarios {
-  set_time_limit(120s)
-  held = busy.rows()
-  with_bank_of(held, () => {
-    write_file("early.csv", csv_of(released_by(held, day)))
-    expect run_command("import early early.csv").exit_code == 0
-    for growth in growth_options {
-      expect rows_by(day, "show early{growth}").has_all(rows_by(day, "show bank{growth}"))
-      expect rows_by(day, "show early --nth {nth}{growth}")
-        == rows_by(day, "show bank --nth {nth}{growth}")
-      for since in 1..=day {
-        options = "--since {date_of(since)}{growth}"
-        expect rows_by(day, "show early {options}").has_all(rows_by(day, "show bank {options}"))
-      }
-
-      for period in periods_of(held) {
-        expect rows_by(day, "history early A {period}{growth}")
-          == rows_by(day, "history bank A {period}{growth}")
-      }
-    }
-  })
-}
-
-// The rows that a report prints for that day and earlier ones.
-fn rows_by(day: Day, command: Str) -> Set<Text> {
-  outcome = run_command("{command} --csv")
-  expect outcome.exit_code == 0 or outcome.stderr.contains(" no ")
-  Set.of(
-    outcome.stdout.lines().filter(line => line[..date_width] <= date_of(day)).map(line => copy line)
-  )
 }
