@@ -1,10 +1,8 @@
-// Compares the whole program with a plain list of the rows that it has accepted.
-import server/scenarios { run_command }
-import /src/machine { printing }
-import /src/properties/draws { BusySeries, Ends, SmallNth, SparseSeries }
-import /src/properties/model { Difference }
-import /src/properties/rows { Day, Row, csv_of, date_of, last_day, periods_of, released_by }
-import /src/properties/rows { series_names, with_bank_of }
+// A model of ranges, `--growth`, `--nth` and `--since`, on a plain list of rows. It shares no code
+// with the program.
+import ./draws { Ends }
+import ./model { Difference, decimal, difference, standing, summary_of }
+import ./rows { Day, Row, csv_of, date_of, last_day, periods_of, series_names }
 
 // The first and the last month of a period, as in 2024-01.
 fn months_of(period: Str) -> (Text, Text) {
@@ -18,16 +16,17 @@ fn months_of(period: Str) -> (Text, Text) {
   }
 }
 
-fn Ends.first_month(self) -> Text { months_of(@from?.text() else "0000-01").0 }
-fn Ends.last_month(self) -> Text { months_of(@to?.text() else "9999-12").1 }
-fn Ends.is_backward(self) -> Bool { @last_month() < @first_month() }
+fn first_month(ends: Ends) -> Text { months_of(ends.from?.text() else "0000-01").0 }
+fn last_month(ends: Ends) -> Text { months_of(ends.to?.text() else "9999-12").1 }
 
-fn Ends.keep(self, period: Str) -> Bool {
+pub fn is_backward(ends: Ends) -> Bool { last_month(ends) < first_month(ends) }
+
+pub fn keeps(ends: Ends, period: Str) -> Bool {
   (first, last) = months_of(period)
-  @first_month() <= first and last <= @last_month()
+  first_month(ends) <= first and last <= last_month(ends)
 }
 
-const growth_kinds: [Str] = ["period", "year", "annualized"]
+pub const growth_kinds: [Str] = ["period", "year", "annualized"]
 
 fn per_year_of(period: Str) -> Int {
   if period.contains("Q") { 4 } else { 12 }
@@ -68,7 +67,7 @@ fn rate_on(rows: [Row], name: Str, period: Str, growth: Str, day: Day) -> Rate? 
   (whole, twice_left) = (Int(top / bottom), top % bottom * 2)
   rounds_up = twice_left > bottom or (twice_left == bottom and whole % 2 == 1)
   hundredths = whole - 10_000 + if rounds_up { 1 } else { 0 }
-  Rate { day, printed: model.decimal(hundredths, 2), hundredths }
+  Rate { day, printed: decimal(hundredths, 2), hundredths }
 }
 
 // It tries every day, whether or not there was a release.
@@ -84,16 +83,13 @@ fn rate_changes(rows: [Row], name: Str, period: Str, growth: Str) -> List<Rate> 
 
 fn rate_difference(period: Str, earlier: Rate, later: Rate) -> Difference? {
   hundredths = (try later.hundredths) - (try earlier.hundredths)
-  model.Difference { period, base: "", hundredths, places: 2 }
+  Difference { period, base: "", hundredths, places: 2 }
 }
 
-fn check_rate_history(source: Str, rows: [Row], name: Str, period: Str, growth: Str) {
+// Returns none if there's no row, so that it's refused.
+pub fn rate_history_of(rows: [Row], name: Str, period: Str, growth: Str) -> Text? {
   rates = rate_changes(rows, name, period, growth)
-  outcome = run_command("history {source} {name} {period} --growth {growth}")
-  if rates.is_empty() {
-    expect outcome.exit_code == 1 and outcome.stdout == ""
-    return
-  }
+  if rates.is_empty() { return none }
 
   var printed = "released,growth,revision\n"
   for i, rate in rates {
@@ -101,7 +97,7 @@ fn check_rate_history(source: Str, rows: [Row], name: Str, period: Str, growth: 
     printed.add("{date_of(rate.day)},{rate.printed},{revision else ""}\n")
   }
 
-  expect outcome == printing(printed)
+  printed
 }
 
 fn nth_day(rows: [Row], name: Str, period: Str, nth: Int) -> Day? {
@@ -111,9 +107,9 @@ fn nth_day(rows: [Row], name: Str, period: Str, nth: Int) -> Day? {
   Set.of(own.map(row => row.day)).keys().filter(day => day >= first).sorted().get(nth - 1)
 }
 
-fn nth_figures_of(rows: [Row], ends: Ends, nth: Int) -> Text {
+pub fn nth_figures_of(rows: [Row], ends: Ends, nth: Int) -> Text {
   var found = List<Row>()
-  for row in model.standing(rows).filter(row => ends.keep(row.period)) {
+  for row in standing(rows).filter(row => keeps(ends, row.period)) {
     day = nth_day(rows, row.name, row.period, nth) else continue
     stood = stood_on(rows, row.name, row.period, day) else panic("it had a figure by then")
     found.push(Row { ..stood, day })
@@ -122,9 +118,9 @@ fn nth_figures_of(rows: [Row], ends: Ends, nth: Int) -> Text {
   csv_of(found)
 }
 
-fn rates_of(rows: [Row], growth: Str, ends: Ends, nth: Int? = none) -> Text {
+pub fn rates_of(rows: [Row], growth: Str, ends: Ends, nth: Int? = none) -> Text {
   var printed = "released,series,period,growth\n"
-  for row in model.standing(rows).filter(row => ends.keep(row.period)) {
+  for row in standing(rows).filter(row => keeps(ends, row.period)) {
     rate = if nth is some(count) {
       day = nth_day(rows, row.name, row.period, count) else continue
       rate_on(rows, row.name, row.period, growth, day) else continue
@@ -138,11 +134,11 @@ fn rates_of(rows: [Row], growth: Str, ends: Ends, nth: Int? = none) -> Text {
   printed
 }
 
-fn rate_revisions_of(rows: [Row], growth: Str, ends: Ends) -> Text {
+pub fn rate_revisions_of(rows: [Row], growth: Str, ends: Ends) -> Text {
   var printed = "series,base,measure,count,mean,mean_abs,median_abs,largest,largest_in\n"
   for name in series_names {
     var steps = List<Difference>(), totals = List<Difference>()
-    for period in periods_of(rows).filter(period => ends.keep(period)) {
+    for period in periods_of(rows).filter(period => keeps(ends, period)) {
       rates = rate_changes(rows, name, period, growth)
       for i in 1..rates.size {
         steps.push(rate_difference(period, rates[i - 1], rates[i]) else continue)
@@ -153,63 +149,20 @@ fn rate_revisions_of(rows: [Row], growth: Str, ends: Ends) -> Text {
       totals.push(total)
     }
 
-    if not steps.is_empty() { printed.add("{name},,step,{model.summary_of(steps)}\n") }
-    if not totals.is_empty() { printed.add("{name},,total,{model.summary_of(totals)}\n") }
+    if not steps.is_empty() { printed.add("{name},,step,{summary_of(steps)}\n") }
+    if not totals.is_empty() { printed.add("{name},,total,{summary_of(totals)}\n") }
   }
 
   printed
 }
 
-// `source` names the file, and the day that these rows were known by.
-fn check_options(source: Str, rows: [Row], ends: Ends, nth: Int) {
-  for growth in growth_kinds {
-    for row in model.standing(rows) {
-      check_rate_history(source, rows, row.name, row.period, growth)
-    }
-  }
-
-  ranged = "{source}{ends.options()}"
-  if ends.is_backward() {
-    for command in ["show", "revisions"] { expect run_command("{command} {ranged}").exit_code == 2 }
-    return
-  }
-
-  kept = rows.filter(row => ends.keep(row.period))
-  expect run_command("show {ranged}") == printing(csv_of(model.standing(kept)))
-  expect run_command("revisions {ranged}") == printing(model.revisions_of(kept))
-  expect run_command("show {ranged} --nth {nth}") == printing(nth_figures_of(rows, ends, nth))
-  for growth in growth_kinds {
-    expect run_command("show {ranged} --growth {growth}") == printing(rates_of(rows, growth, ends))
-    expect run_command("show {ranged} --growth {growth} --nth {nth}")
-      == printing(rates_of(rows, growth, ends, nth))
-    expect run_command("revisions {ranged} --growth {growth}")
-      == printing(rate_revisions_of(rows, growth, ends))
-  }
-}
-
-test "every option agrees with a plain list of rows" (
-  busy: BusySeries,
-  sparse: SparseSeries,
-  ends: Ends,
-  nth: SmallNth,
-  day: Day,
-) with scenarios {
-  set_time_limit(120s)
-  held = busy.rows() + sparse.rows()
-  with_bank_of(held, () => {
-    check_options("bank --csv", held, Ends {}, nth)
-    check_options("bank --csv", held, ends, nth)
-    check_options("bank --csv --as-of {date_of(day)}", released_by(held, day), ends, nth)
-  })
-}
-
-fn changed_figures_of(rows: [Row], ends: Ends, since: Day) -> Text {
+pub fn changed_figures_of(rows: [Row], ends: Ends, since: Day) -> Text {
   var printed = "released,series,period,value,base,revision\n"
-  for row in model.standing(rows).filter(row => ends.keep(row.period)) {
+  for row in standing(rows).filter(row => keeps(ends, row.period)) {
     var revision: Difference? = none
     if stood_on(rows, row.name, row.period, since) is some(earlier) {
       if earlier.digits == row.digits and earlier.base == row.base { continue }
-      revision = model.difference(earlier, row)
+      revision = difference(earlier, row)
     }
 
     printed.add("{row.line().trim_end()},{revision?.digits() else ""}\n")
@@ -218,9 +171,9 @@ fn changed_figures_of(rows: [Row], ends: Ends, since: Day) -> Text {
   printed
 }
 
-fn changed_rates_of(rows: [Row], growth: Str, ends: Ends, since: Day) -> Text {
+pub fn changed_rates_of(rows: [Row], growth: Str, ends: Ends, since: Day) -> Text {
   var printed = "released,series,period,growth,revision\n"
-  for Row { name, period, .. } in model.standing(rows).filter(row => ends.keep(row.period)) {
+  for Row { name, period, .. } in standing(rows).filter(row => keeps(ends, row.period)) {
     rate = rate_changes(rows, name, period, growth).last() else continue
     var revision: Difference? = none
     if rate_on(rows, name, period, growth, since) is some(earlier) {
@@ -232,42 +185,4 @@ fn changed_rates_of(rows: [Row], growth: Str, ends: Ends, since: Day) -> Text {
   }
 
   printed
-}
-
-// `source` names the file, any series, and the day that these rows were known by.
-fn check_since(source: Str, rows: [Row], ends: Ends, since: Day) {
-  command = "show {source}{ends.options()} --since {date_of(since)} --csv"
-  if ends.is_backward() {
-    expect run_command(command).exit_code == 2
-    return
-  }
-
-  expect run_command(command) == printing(changed_figures_of(rows, ends, since))
-  for growth in growth_kinds {
-    expect run_command("{command} --growth {growth}")
-      == printing(changed_rates_of(rows, growth, ends, since))
-  }
-}
-
-test "--since agrees with a plain list of rows" (
-  busy: BusySeries,
-  sparse: SparseSeries,
-  ends: Ends,
-  day: Day,
-) with scenarios {
-  set_time_limit(120s)
-  held = busy.rows() + sparse.rows()
-  known = released_by(held, day)
-  with_bank_of(held, () => {
-    expect run_command("extract bank --as-of {date_of(day)} -o extract").exit_code == 0
-    for since in 1..=last_day {
-      check_since("bank", held, Ends {}, since)
-      check_since("bank A", held.filter(row => row.name == "A"), ends, since)
-    }
-
-    for since in 1..=day {
-      check_since("bank --as-of {date_of(day)}", known, Ends {}, since)
-      check_since("extract", known, ends, since)
-    }
-  })
 }
