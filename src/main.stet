@@ -1,75 +1,17 @@
-// The command line and the files. The other modules use no ports.
+// Runs a command. No other module reads or writes a file, or prints a report.
 import cli
 import io
 import system
 import time { Date }
 import ./amount { Amount }
 import ./batch { Batch }
-import ./databank { Databank, Name, Unreadable }
+import ./command_line { Command, History, Revisions, Show, View }
+import ./databank { Databank, Unreadable }
 import ./figure
-import ./growth { Kind }
 import ./importer
 import ./known { Known }
-import ./period { Period, Range }
 import ./reports
-import ./series { Nth }
 import ./sheet { Sheet }
-
-// Stores every published revision of economic series, and tells what was known on any day.
-type Command =
-  // add releases from CSV files: released,series,period,value,base
-  | add(bank: cli.File, files: Files)
-  // print the series directory
-  | list(bank: cli.File, View)
-  // print the figures that stood, of the series named or else of all
-  | show(bank: cli.File, series: List<Name>, View, Rates, Periods, Show)
-  // print each change to one figure, such as that for 2024-03 or 2024-Q1
-  | history(bank: cli.File, series: Name, period: Period, View, Rates)
-  // measure the typical revisions, of the series named or else of all
-  | revisions(bank: cli.File, series: List<Name>, View, Rates, Periods)
-  // write a standalone databank of what was known on a day
-  | extract(bank: cli.File, Extract)
-
-type Files = List<cli.File> where it.size > 0
-
-data View {
-  as_of: Date?,  // use only what was released by the end of this day
-  csv: Bool,     // print CSV
-}
-
-data Rates {
-  growth: Kind?,  // use growth rates, in percent
-}
-
-data Periods {
-  from: Period?,  // leave out the periods that start before this month or quarter does
-  to: Period?,    // leave out the periods that end after this month or quarter does
-} where not Range { from, to }.is_backward(), "the range ends before it starts"
-
-fn Periods.range(self) -> Range { Range { from: @from, to: @to } }
-
-data Show {
-  nth: Nth?,     // print each period as it stood after its Nth release
-  since: Date?,  // print only what has changed since the end of this day, and by how much
-} where nth is none or since is none, "--since can't be used with --nth"
-
-fn Show.selection(self) -> reports.Selection {
-  if @nth is some(count) { return :nth(count) }
-  if @since is some(day) { return :changed_since(day) }
-  :standing
-}
-
-data Extract {
-  as_of: Date,    // keep what was released by the end of this day
-  out: cli.File,  // the new databank, which mustn't exist yet
-}
-
-Command is cli.Cli { add as "import" }
-View is cli.Cli { as_of as "--as-of DATE" }
-Rates is cli.Cli { growth as "--growth KIND" }
-Periods is cli.Cli { from as "--from PERIOD", to as "--to PERIOD" }
-Show is cli.Cli { nth as "--nth N", since as "--since DATE" }
-Extract is cli.Cli { as_of as "--as-of DATE", out as "-o --out FILE" }
 
 data Stop { message: Text }
 
@@ -89,19 +31,11 @@ claim never uses Amount.percent_over except [figure.percent_change]
 claim never uses Console except [cli.read, cli.report, io.with_stdout]
 
 fn main() -> u8 {
-  command = cli.read<Command>("vintage", reject_repeats: true) catch e { return cli.report(e) }
-  if repeated_flag() is some(flag) {
-    return cli.report(cli.invalid("vintage", "{system.unquoted_line(flag)} was given twice"))
-  }
-
-  if is_since_after_as_of(command) {
-    return cli.report(cli.invalid("vintage", "--since is after --as-of"))
-  }
-
+  command = command_line.read() catch e { return cli.report(e) }
   run(command) catch e {
     message = match e {
       Stop(stop) => stop.message
-      Unreadable(reason) => "{bank_of(command).text()}: {reason.message}"
+      Unreadable(reason) => "{command.bank().text()}: {reason.message}"
       databank.UnknownDay(unknown) => "{unknown}"
       reports.NotFound(missing) => missing.message
       importer.Refused(refusal) => "{refusal}"
@@ -114,45 +48,16 @@ fn main() -> u8 {
   0
 }
 
-// `reject_repeats` only covers options that take a value. On a command line that has been accepted,
-// each word that starts with two dashes is an option, up to a `--`.
-fn repeated_flag() -> Text? {
-  var seen = Set<Text>()
-  for argument in Env.args() {
-    word: Text = "{argument}"
-    if word == "--" { break }
-    if seen.has(word) { return word }
-    if word.starts_with("--") { seen.add(word) }
-  }
-
-  none
-}
-
-// The two days are in different records of options, so no `where` can compare them.
-fn is_since_after_as_of(command: Command) -> Bool {
-  :show(_, _, view, _, _, show) = command else return false
-  show.since is some(since) and view.as_of is some(as_of) and since > as_of
-}
-
-fn bank_of(command: Command) -> read cli.File {
-  match command {
-    :add(bank, _)
-      | :list(bank, _)
-      | :show(bank, _, _, _, _, _)
-      | :history(bank, _, _, _, _)
-      | :revisions(bank, _, _, _, _)
-      | :extract(bank, _) => bank
-  }
-}
-
 fn run(command: Command) {
   // A report's Known is of the day on the command line.
   claim before Known.of(_, day) {
-    command is :list(_, view)
-        | :show(_, _, view, _, _, _)
-        | :history(_, _, _, view, _)
-        | :revisions(_, _, view, _, _)
-      and day == view.as_of
+    match command {
+      :list(_, view) => day == view.as_of
+      :show(_, options) => day == options.view.as_of
+      :history(_, options) => day == options.view.as_of
+      :revisions(_, options) => day == options.view.as_of
+      :add(..) | :extract(..) => false
+    }
   }
 
   // So is an extract.
@@ -161,26 +66,27 @@ fn run(command: Command) {
   match command {
     :add(file, files) => import_files(file.path(), file.text(), files)
     :list(file, view) => print_report(file.path(), view, reports.directory)
-    :show(file, names, view, rates, periods, show) => print_report(
+    :show(file, Show { series, view, rates, periods, releases }) => print_report(
       file.path(),
       view,
       known => match rates.growth {
-        none => reports.figures(known, names, periods.range(), show.selection())
-        some(kind) => reports.growth_rates(known, names, periods.range(), kind, show.selection())
+        none => reports.figures(known, series, periods.range(), releases.selection())
+        some(kind) =>
+          reports.growth_rates(known, series, periods.range(), kind, releases.selection())
       },
     )
-    :history(file, name, described, view, rates) => print_report(
+    :history(file, History { series, period, view, rates }) => print_report(
       file.path(),
       view,
       known => match rates.growth {
-        none => reports.history(known, name, described)
-        some(kind) => reports.growth_history(known, name, described, kind)
+        none => reports.history(known, series, period)
+        some(kind) => reports.growth_history(known, series, period, kind)
       },
     )
-    :revisions(file, names, view, rates, periods) => print_report(
+    :revisions(file, Revisions { series, view, rates, periods }) => print_report(
       file.path(),
       view,
-      known => reports.typical_revisions(known, names, periods.range(), rates.growth),
+      known => reports.typical_revisions(known, series, periods.range(), rates.growth),
     )
     :extract(file, options) => write_extract(file.path(), options.as_of, options.out.path())
   }
