@@ -1,4 +1,4 @@
-// Adds a batch of releases to a databank.
+// Adds a batch of releases to a databank, and words the notes and warnings about that.
 import time { Date }
 import ./batch { Batch, Offer }
 import ./databank { Databank, Name, TooLate, Unreadable }
@@ -48,8 +48,14 @@ pub fn add_batch(edit bank: Databank, releases: Batch) -> List<Text> {
   warnings
 }
 
+// What adding the batch would start, since that may come of a mistyped name.
+pub fn notes(bank: Databank, releases: Batch, file_name: Str, is_new: Bool) -> List<Text> {
+  if is_new { return ["started a new databank, {file_name}"] }
+  new_series(bank, releases).map(name => "{name} is a new series")
+}
+
 // The series that the batch would add to the databank, in order of name.
-pub fn new_series(bank: Databank, releases: Batch) -> List<Name> {
+fn new_series(bank: Databank, releases: Batch) -> List<Name> {
   claim every name: Name {
     result.has(name) == (releases.offers.has(name) and bank.saved(name) is none)
   }

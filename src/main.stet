@@ -120,12 +120,7 @@ fn import_files(path: Path, name_as_given: Str, files: [cli.File]) {
     }
 
     var bank = databank.decode_or_new(contents)
-    notes = if contents is none {
-      ["started a new databank, {name_as_given}"]
-    } else {
-      importer.new_series(bank, releases).map(name => "{name} is a new series")
-    }
-
+    notes = importer.notes(bank, releases, name_as_given, is_new: contents is none)
     warnings = importer.add_batch(edit bank, releases)
     bank.encode()
   })
