@@ -69,11 +69,7 @@ fn run(command: Command) {
     :show(file, Show { series, view, rates, periods, releases }) => print_report(
       file.path(),
       view,
-      known => match rates.growth {
-        none => reports.figures(known, series, periods.range(), releases.selection())
-        some(kind) =>
-          reports.growth_rates(known, series, periods.range(), kind, releases.selection())
-      },
+      known => reports.show(known, series, periods.range(), rates.growth, releases.selection()),
     )
     :history(file, History { series, period, view, rates }) => print_report(
       file.path(),

@@ -196,7 +196,12 @@ pub fn Series.nth_release(self, period: Index, nth: Nth) -> Date? {
 
   claim result is none or any first in 0..@chain.size { is_first_figure(@chain, first, period) }
 
+  // Something stood for the period on that day.
+  claim if result is some(day) { @stood(day, period) is not none }
+
   first = try @chain.find_where(release => release.change(period) is some(:revised(:published(_))))
+  proof dates_ascend(@chain)
+  proof period_stays_listed(@chain, period, first)
   @chain.get(try nth.add_int(first - 1).to_int())?.date
 }
 
@@ -644,6 +649,18 @@ proof fn last_revision_stood(chain: [Release], day: Date, period: Index, at: Int
   } else {
     last_revision_stands(chain, period, at)
   }
+}
+
+// `at` is the position of any release that revised the period.
+proof fn period_stays_listed(chain: [Release], period: Index, at: Int) {
+  require 0 <= at < chain.size, revised_by(chain[at], period) is not none
+
+  claim latest(chain, period) is not none
+  claim every day: Date {
+    if chain[at].date <= day { stood_after(chain, day, period) is not none }
+  }
+
+  if at < chain.size - 1 { period_stays_listed(chain[..chain.size - 1], period, at) }
 }
 
 proof fn events_tell_all(chain: [Release], period: Index) {
