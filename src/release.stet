@@ -44,34 +44,28 @@ pub fn Release.change(self, period: Index) -> Change? {
 pub fn Release.periods(self) -> List<Index> {
   claim every period: Index { result.has(period) == (@says(period) is not none) }
 
-  var periods = List<Index>()
-  for at, run in @runs {
-    for period in run.first..run.end() {
-      invariant every other: Index {
-        periods.has(other)
-          == (change_in(@runs[..at], other) is not none or run.first <= other < period)
-      }
-
-      periods.push(period)
-    }
-  }
-
-  periods
+  @periods_in_runs(with_repeats: true)
 }
 
 // Those of them that it doesn't merely repeat.
 pub fn Release.revised_periods(self) -> List<Index> {
   claim every period: Index { result.has(period) == (@says(period) is some(:revised(_))) }
 
+  @periods_in_runs(with_repeats: false)
+}
+
+fn Release.periods_in_runs(self, with_repeats: Bool) -> List<Index> {
+  claim every period: Index { result.has(period) == is_wanted(@says(period), with_repeats) }
+
   var periods = List<Index>()
   for at, run in @runs {
     invariant every other in periods { at > 0 and other < @runs[at - 1].end() }
 
-    if run.content is :repeats(_) { continue }
+    if run.content is :repeats(_) and not with_repeats { continue }
     for period in run.first..run.end() {
       invariant every other: Index {
         periods.has(other)
-          == (change_in(@runs[..at], other) is some(:revised(_)) or run.first <= other < period)
+          == (is_wanted(change_in(@runs[..at], other), with_repeats) or run.first <= other < period)
       }
 
       periods.push(period)
@@ -167,6 +161,10 @@ spec fn change_in(runs: [Run], period: Index) -> Change? {
   run = runs.last() else return none
   if run.first <= period < run.end() { return run.change(period) }
   change_in(runs[..runs.size - 1], period)
+}
+
+spec fn is_wanted(change: Change?, with_repeats: Bool) -> Bool {
+  change is some(:revised(_)) or (with_repeats and change is some(:repeated))
 }
 
 proof fn runs_are_apart(runs: [Run]) {

@@ -282,18 +282,19 @@ fn apply(edit known: Map<Index, Entry>, release: Release) {
     known.get(period) == (revised_by(release, period) else (old known).get(period))
   }
 
-  periods = release.periods()
+  periods = release.revised_periods()
   for at, period in periods {
     invariant every other: Index {
       known.get(other)
         == if periods[..at].has(other) {
-          revised_by(release, other) else (old known).get(other)
+          revised_by(release, other)
         } else {
           (old known).get(other)
         }
     }
 
-    if release.change(period) is some(:revised(entry)) { known[period] = entry }
+    some(:revised(entry)) = release.change(period) else panic("it revised that period")
+    known[period] = entry
   }
 }
 
