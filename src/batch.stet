@@ -4,7 +4,7 @@ import time { Date }
 import ./databank { Name }
 import ./figure { Base, Digits, Entry, Figure }
 import ./period { Frequency, Period }
-import ./series { Edition, entry_in }
+import ./series { Edition, edition_lists }
 
 // `base` is required even of a file with no index in it. Otherwise a misspelled heading would put
 // an index's figures all on one base.
@@ -203,7 +203,11 @@ pub spec fn Batch.offered(self, name: Name, released: Date, period: Period) -> E
 }
 
 pub spec fn Offer.says(self, released: Date, period: Period) -> Entry? {
-  if period.frequency == @frequency { entry_in(@editions, released, period.index) } else { none }
+  if period.frequency == @frequency {
+    edition_lists(@editions, released, period.index)
+  } else {
+    none
+  }
 }
 
 spec fn Row.is_about(self, name: Name, released: Date, period: Period) -> Bool {

@@ -99,10 +99,10 @@ pub fn Databank.extract(self, day: Date) -> Databank {
   // Each series in it had been released by that day, and has no later release.
   claim if succeeds {
     every _, chain in result.chains {
-      any known: Series {
-        bytes.spells(chain, known)
-          and not known.chain.is_empty()
-          and every release in known.chain { release.date <= day }
+      any earlier: Series {
+        bytes.spells(chain, earlier)
+          and not earlier.chain.is_empty()
+          and every release in earlier.chain { release.date <= day }
       }
     }
   }
@@ -115,8 +115,8 @@ pub fn Databank.extract(self, day: Date) -> Databank {
   claim every name: Name {
     every stored: Series {
       if succeeds and @holds(name, stored) {
-        if stored.as_of(day) is some(known) {
-          result.holds(name, known)
+        if stored.as_of(day) is some(earlier) {
+          result.holds(name, earlier)
         } else {
           not result.chains.has(name)
         }
@@ -131,8 +131,8 @@ pub fn Databank.extract(self, day: Date) -> Databank {
     invariant every other: Name {
       every stored: Series {
         if not _rest.has(other) and @holds(other, stored) {
-          if stored.as_of(day) is some(known) {
-            extracted.holds(other, known)
+          if stored.as_of(day) is some(earlier) {
+            extracted.holds(other, earlier)
           } else {
             not extracted.chains.has(other)
           }
@@ -140,8 +140,8 @@ pub fn Databank.extract(self, day: Date) -> Databank {
       }
     }
 
-    known = @get_as_of(name, day) else continue
-    extracted.chains[name] = bytes.encode(known)
+    earlier = @get_as_of(name, day) else continue
+    extracted.chains[name] = bytes.encode(earlier)
   }
 
   extracted

@@ -3,7 +3,7 @@ import time { Date }
 import ./amount { Amount }
 import ./figure { Entry, Figure }
 import ./period { Frequency, Index }
-import ./series { Series }
+import ./series { Series, stood_on }
 
 pub type Kind = period | year | annualized
 
@@ -55,7 +55,9 @@ pub fn history(stored: Series, index: Index, kind: Kind) -> List<Event> {
   }
 
   // Nothing is left out: the growth on any day is that of the newest event up to that day.
-  claim every day: Date { growth_by(result, day) == on_day(stored, index, kind, day) }
+  claim every day: Date {
+    last_growth_by(result, day) == on_day(stored, index, kind, day)
+  }
 
   claim if stored.events(index).is_empty() { result.is_empty() }
 
@@ -71,15 +73,15 @@ pub fn history(stored: Series, index: Index, kind: Kind) -> List<Event> {
     }
 
     invariant every event in events {
-      stored.stood(event.released, earlier_index) is some(earlier)
-        and stored.stood(event.released, index) is some(later)
+      stood_on(stored.chain, event.released, earlier_index) is some(earlier)
+        and stood_on(stored.chain, event.released, index) is some(later)
         and event.growth == between(earlier, later, power)
     }
 
     invariant every day: Date {
-      match series.pair_by(pairs[..at], day) {
-        some(found) => growth_by(events, day) == between(found.earlier, found.later, power)
-        none => growth_by(events, day) is none
+      match series.last_pair_by(pairs[..at], day) {
+        some(found) => last_growth_by(events, day) == between(found.earlier, found.later, power)
+        none => last_growth_by(events, day) is none
       }
     }
 
@@ -96,8 +98,8 @@ pub fn on_day(stored: Series, index: Index, kind: Kind, day: Date) -> Growth? {
   spec per_year = if stored.frequency is :monthly { 12 } else { 4 }
   spec back = if kind is :year { per_year } else { 1 }
   claim if index >= back
-      and stored.stood(day, index - back) is some(earlier)
-      and stored.stood(day, index) is some(later) {
+      and stood_on(stored.chain, day, index - back) is some(earlier)
+      and stood_on(stored.chain, day, index) is some(later) {
     result == between(earlier, later, if kind is :annualized { per_year } else { 1 })
   } else {
     result is none
@@ -135,7 +137,7 @@ fn between(earlier: Entry, later: Entry, power: Size) -> Growth {
 // The rest of this file is only for the proofs.
 
 // The growth of the last event that's not after the day.
-spec fn growth_by(events: [Event], day: Date) -> Growth? {
+spec fn last_growth_by(events: [Event], day: Date) -> Growth? {
   last = events.last() else return none
-  if last.released <= day { last.growth } else { growth_by(events[..events.size - 1], day) }
+  if last.released <= day { last.growth } else { last_growth_by(events[..events.size - 1], day) }
 }

@@ -2,9 +2,10 @@
 import time { Date }
 import ./batch { Batch, Offer }
 import ./databank { Databank, Name, TooLate, Unreadable }
+import ./figure { Entry }
 import ./lookalikes { look_alike, spelled_out }
 import ./period { Period }
-import ./series { BrokenChain, Conflict, Series, agrees }
+import ./series { BrokenChain, Conflict, Series, agrees, listed_on }
 
 pub data Refused { name: Text, reason: Text }
 
@@ -149,11 +150,24 @@ spec fn is_merged(later: Series, earlier: Series, offer: Offer) -> Bool {
   every released: Date {
     every period: Period {
       agrees(
-        later.says(released, period),
-        earlier.says(released, period),
+        stored_entry(later, released, period),
+        stored_entry(earlier, released, period),
         offer.says(released, period),
       )
     }
+  }
+}
+
+// What the series' release of that day listed for a period. That's none at the other frequency.
+spec fn stored_entry(stored: Series, day: Date, period: Period) -> Entry? {
+  claim if result is not none {
+    any release in stored.chain { release.date == day }
+  }
+
+  if period.frequency == stored.frequency {
+    listed_on(stored.chain, day, period.index)
+  } else {
+    none
   }
 }
 

@@ -9,7 +9,7 @@ import ./growth { Growth, Kind }
 import ./known { Known }
 import ./period { Index, Period, Range }
 import ./revisions
-import ./series { Nth, Series }
+import ./series { Nth, Series, stood_on }
 import ./sheet { Sheet }
 
 pub data NotFound { message: Text }

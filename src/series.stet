@@ -39,11 +39,14 @@ pub fn Series.new(frequency: Frequency) -> Series { Series { frequency } }
 
 // The periods that any release lists, in order.
 pub fn Series.periods(self) -> List<Index> {
-  claim every period: Index { result.has(period) == (latest(@chain, period) is not none) }
+  claim every period: Index {
+    result.has(period) == (standing_entry(@chain, period) is not none)
+  }
+
   claim every period: Index { result.has(period) == not @events(period).is_empty() }
   claim every i in 1..result.size { result[i - 1] < result[i] }
 
-  known_after(@chain).keys().sorted()
+  standing_entries(@chain).keys().sorted()
 }
 
 // Those of them that lie wholly in the range.
@@ -61,16 +64,16 @@ pub fn Series.history(self, period: Index) -> List<Event> {
   claim result == @events(period)
 
   // Each event was published just so on its day, and they're in order of day.
-  claim every event in result { stated(@chain, event.released, period) == event.entry }
+  claim every event in result { listed_on(@chain, event.released, period) == event.entry }
   claim every i in 1..result.size { result[i - 1].released < result[i].released }
 
   // Nothing is left out: whatever a release said is the newest event up to its day.
   claim every day: Date {
-    if stated(@chain, day, period) is some(entry) { entry_by(result, day) == entry }
+    if listed_on(@chain, day, period) is some(entry) { last_event_by(result, day)?.entry == entry }
   }
 
   // It ends with what stands.
-  claim result.last()?.entry == latest(@chain, period)
+  claim result.last()?.entry == standing_entry(@chain, period)
 
   proof events_tell_all(@chain, period)
   @chain.filter_map(release => event_in(release, period))
@@ -106,31 +109,36 @@ pub fn Series.first_days(self) -> Map<Index, Date> {
 pub fn Series.joint_history(self, earlier: Index, later: Index) -> List<Pair> {
   // The two entries of a pair stood together on its day, and the pairs are in order of day.
   claim every pair in result {
-    @stood(pair.released, earlier) == pair.earlier and @stood(pair.released, later) == pair.later
+    stood_on(@chain, pair.released, earlier) == pair.earlier
+      and stood_on(@chain, pair.released, later) == pair.later
   }
 
   claim every i in 1..result.size { result[i - 1].released < result[i].released }
 
   // Nothing is left out: what stood on any day is the newest pair up to that day.
   claim every day: Date {
-    is_pair_of(pair_by(result, day), @stood(day, earlier), @stood(day, later))
+    is_pair_of(
+      last_pair_by(result, day),
+      stood_on(@chain, day, earlier),
+      stood_on(@chain, day, later),
+    )
   }
 
   var pairs = List<Pair>(), earlier_entry: Entry? = none, later_entry: Entry? = none
   for at, release in @chain {
-    invariant earlier_entry == latest(@chain[..at], earlier)
-      and later_entry == latest(@chain[..at], later)
+    invariant earlier_entry == standing_entry(@chain[..at], earlier)
+      and later_entry == standing_entry(@chain[..at], later)
     invariant every pair in pairs { at > 0 and pair.released <= @chain[at - 1].date }
     invariant every pair in pairs {
-      stood_after(@chain[..at], pair.released, earlier) == pair.earlier
-        and stood_after(@chain[..at], pair.released, later) == pair.later
+      stood_on(@chain[..at], pair.released, earlier) == pair.earlier
+        and stood_on(@chain[..at], pair.released, later) == pair.later
     }
 
     invariant every day: Date {
       is_pair_of(
-        pair_by(pairs, day),
-        stood_after(@chain[..at], day, earlier),
-        stood_after(@chain[..at], day, later),
+        last_pair_by(pairs, day),
+        stood_on(@chain[..at], day, earlier),
+        stood_on(@chain[..at], day, later),
       )
     }
 
@@ -147,26 +155,28 @@ pub fn Series.joint_history(self, earlier: Index, later: Index) -> List<Pair> {
 
 // The newest change to a period, which may be its withdrawal.
 pub fn Series.standing(self, period: Index) -> Event? {
-  claim result?.entry == latest(@chain, period)
+  claim result?.entry == standing_entry(@chain, period)
 
   // It was published just so on its day, and no later release has said anything else.
-  claim if result is some(event) { stated(@chain, event.released, period) == event.entry }
+  claim if result is some(event) { listed_on(@chain, event.released, period) == event.entry }
   claim every day: Date {
-    if stated(@chain, day, period) is some(entry) {
+    if listed_on(@chain, day, period) is some(entry) {
       result is some(event) and (day < event.released or entry == event.entry)
     }
   }
 
   // A figure that stands was released after each withdrawal of its period.
   claim every day: Date {
-    if stated(@chain, day, period) == :withdrawn and result is some(event) {
+    if listed_on(@chain, day, period) == :withdrawn and result is some(event) {
       event.entry is :withdrawn or event.released > day
     }
   }
 
   // It has stood ever since its day.
   claim every day: Date {
-    if result is some(event) and event.released <= day { @stood(day, period) == event.entry }
+    if result is some(event) and event.released <= day {
+      stood_on(@chain, day, period) == event.entry
+    }
   }
 
   at = @chain.find_last_where(release => event_in(release, period) is not none)
@@ -176,7 +186,7 @@ pub fn Series.standing(self, period: Index) -> Event? {
 
 // What stood for a period at the end of that day.
 pub fn Series.entry_on(self, day: Date, period: Index) -> Entry? {
-  claim result == @stood(day, period)
+  claim result == stood_on(@chain, day, period)
 
   at = @chain.find_last_where(
     release => release.date <= day and event_in(release, period) is not none
@@ -197,7 +207,7 @@ pub fn Series.nth_release(self, period: Index, nth: Nth) -> Date? {
   claim result is none or any first in 0..@chain.size { is_first_figure(@chain, first, period) }
 
   // Something stood for the period on that day.
-  claim if result is some(day) { @stood(day, period) is not none }
+  claim if result is some(day) { stood_on(@chain, day, period) is not none }
 
   first = try @chain.find_where(release => release.change(period) is some(:revised(:published(_))))
   proof dates_ascend(@chain)
@@ -208,18 +218,18 @@ pub fn Series.nth_release(self, period: Index, nth: Nth) -> Date? {
 // The series as it was at the end of that day, or none if it hadn't been released yet.
 pub fn Series.as_of(self, day: Date) -> Series? {
   claim (result is none) == (every release in @chain { release.date > day })
-  claim if result is some(known) {
-    known.frequency == @frequency
-      and known.chain == @chain[..known.chain.size]
-      and every i, release in @chain { (i < known.chain.size) == (release.date <= day) }
+  claim if result is some(earlier) {
+    earlier.frequency == @frequency
+      and earlier.chain == @chain[..earlier.chain.size]
+      and every i, release in @chain { (i < earlier.chain.size) == (release.date <= day) }
   }
 
   // It says all that was released up to that day, just as it was released, and nothing later.
-  claim if result is some(known) {
+  claim if result is some(earlier) {
     every released: Date {
       every period: Index {
-        stated(known.chain, released, period)
-          == if released <= day { stated(@chain, released, period) } else { none }
+        listed_on(earlier.chain, released, period)
+          == if released <= day { listed_on(@chain, released, period) } else { none }
       }
     }
   }
@@ -237,8 +247,8 @@ pub fn Series.add(edit self, offered: Map<Date, Edition>) {
   claim if succeeds {
     every day: Date {
       every period: Index {
-        stated(@chain, day, period)
-          == (entry_in(offered, day, period) else stated(old @chain, day, period))
+        listed_on(@chain, day, period)
+          == (edition_lists(offered, day, period) else listed_on(old @chain, day, period))
       }
     }
   }
@@ -246,7 +256,9 @@ pub fn Series.add(edit self, offered: Map<Date, Edition>) {
   // No stored entry is altered, even by one that's offered in its place.
   claim every day: Date {
     every period: Index {
-      if stated(old @chain, day, period) is some(entry) { stated(@chain, day, period) == entry }
+      if listed_on(old @chain, day, period) is some(entry) {
+        listed_on(@chain, day, period) == entry
+      }
     }
   }
 
@@ -268,33 +280,33 @@ fn event_in(release: Release, period: Index) -> Event? {
 }
 
 // The entry that stands for each period, after these releases.
-fn known_after(chain: [Release]) -> Map<Index, Entry> {
-  claim every period: Index { result.get(period) == latest(chain, period) }
+fn standing_entries(chain: [Release]) -> Map<Index, Entry> {
+  claim every period: Index { result.get(period) == standing_entry(chain, period) }
 
-  var known = Map<Index, Entry>()
-  for release in chain { apply(edit known, release) }
+  var standing = Map<Index, Entry>()
+  for release in chain { apply(edit standing, release) }
 
-  known
+  standing
 }
 
-fn apply(edit known: Map<Index, Entry>, release: Release) {
+fn apply(edit standing: Map<Index, Entry>, release: Release) {
   claim every period: Index {
-    known.get(period) == (revised_by(release, period) else (old known).get(period))
+    standing.get(period) == (revised_by(release, period) else (old standing).get(period))
   }
 
   periods = release.revised_periods()
   for at, period in periods {
     invariant every other: Index {
-      known.get(other)
+      standing.get(other)
         == if periods[..at].has(other) {
           revised_by(release, other)
         } else {
-          (old known).get(other)
+          (old standing).get(other)
         }
     }
 
     some(:revised(entry)) = release.change(period) else panic("it revised that period")
-    known[period] = entry
+    standing[period] = entry
   }
 }
 
@@ -311,14 +323,16 @@ fn unpack(chain: [Release], start: Size) -> Map<Date, Edition> {
   claim if succeeds {
     every day: Date {
       every period: Index {
-        if result.has(day) { entry_in(result, day, period) == stated(chain, day, period) }
+        if result.has(day) {
+          edition_lists(result, day, period) == listed_on(chain, day, period)
+        }
       }
     }
   }
 
-  var editions = Map<Date, Edition>(), known = known_after(chain[..start])
+  var editions = Map<Date, Edition>(), standing = standing_entries(chain[..start])
   for at in start..chain.size {
-    invariant every period: Index { known.get(period) == latest(chain[..at], period) }
+    invariant every period: Index { standing.get(period) == standing_entry(chain[..at], period) }
     invariant every day: Date {
       editions.has(day) == (any i in start..at { chain[i].date == day })
     }
@@ -326,23 +340,23 @@ fn unpack(chain: [Release], start: Size) -> Map<Date, Edition> {
     invariant every day: Date {
       every period: Index {
         if editions.has(day) {
-          entry_in(editions, day, period) == stated(chain[..at], day, period)
+          edition_lists(editions, day, period) == listed_on(chain[..at], day, period)
         }
       }
     }
 
-    apply(edit known, chain[at])
-    editions[chain[at].date] = edition_of(chain[at], known)
+    apply(edit standing, chain[at])
+    editions[chain[at].date] = edition_of(chain[at], standing)
   }
 
   editions
 }
 
-// `known` is what stood just after the release.
-fn edition_of(release: Release, known: Map<Index, Entry>) -> Edition {
+// `standing` is what stood just after the release.
+fn edition_of(release: Release, standing: Map<Index, Entry>) -> Edition {
   claim if succeeds {
     every period: Index {
-      result.get(period) == if release.says(period) is none { none } else { known.get(period) }
+      result.get(period) == if release.says(period) is none { none } else { standing.get(period) }
     }
   }
 
@@ -350,10 +364,10 @@ fn edition_of(release: Release, known: Map<Index, Entry>) -> Edition {
   periods = release.periods()
   for at, period in periods {
     invariant every other: Index {
-      edition.get(other) == if periods[..at].has(other) { known.get(other) } else { none }
+      edition.get(other) == if periods[..at].has(other) { standing.get(other) } else { none }
     }
 
-    edition[period] = known.get(period) else fail BrokenChain {}
+    edition[period] = standing.get(period) else fail BrokenChain {}
   }
 
   edition
@@ -370,9 +384,9 @@ fn merge(edit editions: Map<Date, Edition>, offered: Map<Date, Edition>, frequen
     every day: Date {
       every period: Index {
         agrees(
-          entry_in(editions, day, period),
-          entry_in(old editions, day, period),
-          entry_in(offered, day, period),
+          edition_lists(editions, day, period),
+          edition_lists(old editions, day, period),
+          edition_lists(offered, day, period),
         )
       }
     }
@@ -386,9 +400,9 @@ fn merge(edit editions: Map<Date, Edition>, offered: Map<Date, Edition>, frequen
     invariant every day: Date {
       every period: Index {
         agrees(
-          entry_in(editions, day, period),
-          entry_in(old editions, day, period),
-          if _rest.has(day) { none } else { entry_in(offered, day, period) },
+          edition_lists(editions, day, period),
+          edition_lists(old editions, day, period),
+          if _rest.has(day) { none } else { edition_lists(offered, day, period) },
         )
       }
     }
@@ -422,44 +436,44 @@ fn pack_all(edit chain: List<Release>, editions: Map<Date, Edition>) {
   claim is_in_order(chain)
   claim every day: Date {
     every period: Index {
-      stated(chain, day, period)
+      listed_on(chain, day, period)
         == if editions.has(day) {
-          entry_in(editions, day, period)
+          edition_lists(editions, day, period)
         } else {
-          stated(old chain, day, period)
+          listed_on(old chain, day, period)
         }
     }
   }
 
-  var known = known_after(chain)
+  var standing = standing_entries(chain)
   days = editions.keys().sorted()
   prove every day: Date { days.has(day) == editions.has(day) }
   for at, released in days {
     invariant if at < days.size and chain.size > 0 { chain[chain.size - 1].date < days[at] }
-    invariant every period: Index { known.get(period) == latest(chain, period) }
+    invariant every period: Index { standing.get(period) == standing_entry(chain, period) }
     invariant every day: Date {
       every period: Index {
-        stated(chain, day, period)
+        listed_on(chain, day, period)
           == if days[..at].has(day) {
-            entry_in(editions, day, period)
+            edition_lists(editions, day, period)
           } else {
-            stated(old chain, day, period)
+            listed_on(old chain, day, period)
           }
       }
     }
 
     edition = editions.get(released) else panic("that's one of its keys")
-    packed = pack(released, edition, known)
-    apply(edit known, packed)
+    packed = pack(released, edition, standing)
+    apply(edit standing, packed)
     chain.push(packed)
   }
 }
 
-// Makes the release that says what the edition does, when `known` is what stood just before it.
-fn pack(released: Date, edition: Edition, known: Map<Index, Entry>) -> Release {
+// Makes the release that says what the edition does, when `standing` is what stood just before it.
+fn pack(released: Date, edition: Edition, standing: Map<Index, Entry>) -> Release {
   claim result.date == released
   claim every period: Index {
-    result.says(period) == change_to(edition.get(period), known.get(period))
+    result.says(period) == change_to(edition.get(period), standing.get(period))
   }
 
   var packed = Release.new(released)
@@ -468,14 +482,14 @@ fn pack(released: Date, edition: Edition, known: Map<Index, Entry>) -> Release {
     invariant every other: Index {
       packed.says(other)
         == if periods[..at].has(other) {
-          change_to(edition.get(other), known.get(other))
+          change_to(edition.get(other), standing.get(other))
         } else {
           none
         }
     }
 
     entry = edition.get(period) else panic("that's one of its keys")
-    packed.append(period, if known.get(period) == entry { :repeated } else { :revised(entry) })
+    packed.append(period, if standing.get(period) == entry { :repeated } else { :revised(entry) })
   }
 
   packed
@@ -483,45 +497,34 @@ fn pack(released: Date, edition: Edition, known: Map<Index, Entry>) -> Release {
 
 // The rest of this file is only for the proofs.
 
-// What the series' release of that day published for a period. That's none at the other frequency.
-pub spec fn Series.says(self, day: Date, period: Period) -> Entry? {
-  claim if result is not none {
-    any release in @chain { release.date == day }
-  }
-
-  if period.frequency == @frequency { stated(@chain, day, period.index) } else { none }
-}
-
-// What the release of that day published for a period, whether as a revision or as a repeat.
-spec fn stated(chain: [Release], day: Date, period: Index) -> Entry? {
+// What the release of just that day listed for a period, whether as a revision or as a repeat. It's
+// none if there was no such release, or if it left the period out.
+pub spec fn listed_on(chain: [Release], day: Date, period: Index) -> Entry? {
   claim if result is not none {
     any release in chain { release.date == day }
   }
 
   last = chain.last() else return none
-  if last.date != day { return stated(chain[..chain.size - 1], day, period) }
-  if last.says(period) is none { none } else { latest(chain, period) }
+  if last.date != day { return listed_on(chain[..chain.size - 1], day, period) }
+  if last.says(period) is none { none } else { standing_entry(chain, period) }
 }
 
-spec fn latest(chain: [Release], period: Index) -> Entry? {
+// What stands for a period after all of these releases, which is what the last one to revise it
+// said. It's none if none of them did.
+spec fn standing_entry(chain: [Release], period: Index) -> Entry? {
   last = chain.last() else return none
-  revised_by(last, period) else latest(chain[..chain.size - 1], period)
+  revised_by(last, period) else standing_entry(chain[..chain.size - 1], period)
 }
 
-// What stood for a period at the end of a day.
-pub spec fn Series.stood(self, day: Date, period: Index) -> Entry? {
-  stood_after(@chain, day, period)
-}
-
-// It drops each release that's after the day, unread.
-spec fn stood_after(chain: [Release], day: Date, period: Index) -> Entry? {
-  claim result is none or latest(chain, period) is not none
+// What stood for a period at the end of that day. It drops each later release, unread.
+pub spec fn stood_on(chain: [Release], day: Date, period: Index) -> Entry? {
+  claim result is none or standing_entry(chain, period) is not none
 
   last = chain.last() else return none
   if last.date <= day {
-    latest(chain, period)
+    standing_entry(chain, period)
   } else {
-    stood_after(chain[..chain.size - 1], day, period)
+    stood_on(chain[..chain.size - 1], day, period)
   }
 }
 
@@ -533,9 +536,9 @@ spec fn is_first_figure(chain: [Release], at: Int, period: Index) -> Bool {
 }
 
 // The last pair that's not after the day.
-pub spec fn pair_by(pairs: [Pair], day: Date) -> Pair? {
+pub spec fn last_pair_by(pairs: [Pair], day: Date) -> Pair? {
   last = pairs.last() else return none
-  if last.released <= day { last } else { pair_by(pairs[..pairs.size - 1], day) }
+  if last.released <= day { last } else { last_pair_by(pairs[..pairs.size - 1], day) }
 }
 
 // Whether it has these two entries, or is none if either of them is.
@@ -550,7 +553,7 @@ pub spec fn is_pair_of(pair: Pair?, earlier: Entry?, later: Entry?) -> Bool {
 pub spec fn Series.events(self, period: Index) -> [Event] { events_of(@chain, period) }
 
 spec fn events_of(chain: [Release], period: Index) -> [Event] {
-  claim result.is_empty() == (latest(chain, period) is none)
+  claim result.is_empty() == (standing_entry(chain, period) is none)
 
   last = chain.last() else return []
   earlier = events_of(chain[..chain.size - 1], period)
@@ -558,17 +561,19 @@ spec fn events_of(chain: [Release], period: Index) -> [Event] {
   earlier + [Event { released: last.date, entry }]
 }
 
-// The entry of the last event that's not after the day.
-spec fn entry_by(events: [Event], day: Date) -> Entry? {
+// The last event that's not after the day.
+spec fn last_event_by(events: [Event], day: Date) -> Event? {
   last = events.last() else return none
-  if last.released <= day { last.entry } else { entry_by(events[..events.size - 1], day) }
+  if last.released <= day { last } else { last_event_by(events[..events.size - 1], day) }
 }
 
+// The new entry that a release gave a period, or none if it repeated it or left it out.
 spec fn revised_by(release: Release, period: Index) -> Entry? {
   if release.says(period) is some(:revised(entry)) { entry } else { none }
 }
 
-pub spec fn entry_in(editions: Map<Date, Edition>, day: Date, period: Index) -> Entry? {
+// What the edition of that day lists for a period.
+pub spec fn edition_lists(editions: Map<Date, Edition>, day: Date, period: Index) -> Entry? {
   if editions.get(day) is some(edition) { edition.get(period) } else { none }
 }
 
@@ -577,9 +582,10 @@ pub spec fn agrees(merged: Entry?, stored: Entry?, offered: Entry?) -> Bool {
   merged == (offered else stored) and merged == (stored else offered)
 }
 
-spec fn change_to(listed: Entry?, known: Entry?) -> Change? {
+// How a release stores what it lists, given what stood before it.
+spec fn change_to(listed: Entry?, standing: Entry?) -> Change? {
   entry = try listed
-  if known == entry { :repeated } else { :revised(entry) }
+  if standing == entry { :repeated } else { :revised(entry) }
 }
 
 spec fn is_in_order(chain: [Release]) -> Bool {
@@ -602,7 +608,7 @@ proof fn earlier_days_ignore_the_rest(chain: [Release], kept: Int) {
   claim every day: Date {
     every period: Index {
       if every i in kept..chain.size { chain[i].date != day } {
-        stated(chain, day, period) == stated(chain[..kept], day, period)
+        listed_on(chain, day, period) == listed_on(chain[..kept], day, period)
       }
     }
   }
@@ -616,17 +622,17 @@ proof fn last_revision_stands(chain: [Release], period: Index, at: Int) {
   require at == -1 or revised_by(chain[at], period) is not none
   require every i in at + 1..chain.size { revised_by(chain[i], period) is none }
 
-  claim latest(chain, period) == if at == -1 { none } else { revised_by(chain[at], period) }
-  claim at == -1 or stated(chain, chain[at].date, period) == latest(chain, period)
+  claim standing_entry(chain, period) == if at == -1 { none } else { revised_by(chain[at], period) }
+  claim at == -1 or listed_on(chain, chain[at].date, period) == standing_entry(chain, period)
   claim every day: Date {
-    if stated(chain, day, period) is some(entry) {
-      at >= 0 and (day < chain[at].date or latest(chain, period) == entry)
+    if listed_on(chain, day, period) is some(entry) {
+      at >= 0 and (day < chain[at].date or standing_entry(chain, period) == entry)
     }
   }
 
   claim every day: Date {
     if at >= 0 and chain[at].date <= day {
-      stood_after(chain, day, period) == latest(chain, period)
+      stood_on(chain, day, period) == standing_entry(chain, period)
     }
   }
 
@@ -642,8 +648,7 @@ proof fn last_revision_stood(chain: [Release], day: Date, period: Index, at: Int
     chain[i].date > day or revised_by(chain[i], period) is none
   }
 
-  claim stood_after(chain, day, period)
-    == if at == -1 { none } else { revised_by(chain[at], period) }
+  claim stood_on(chain, day, period) == if at == -1 { none } else { revised_by(chain[at], period) }
 
   if chain.last() is some(last) and last.date > day {
     last_revision_stood(chain[..chain.size - 1], day, period, at)
@@ -656,9 +661,9 @@ proof fn last_revision_stood(chain: [Release], day: Date, period: Index, at: Int
 proof fn period_stays_listed(chain: [Release], period: Index, at: Int) {
   require 0 <= at < chain.size, revised_by(chain[at], period) is not none
 
-  claim latest(chain, period) is not none
+  claim standing_entry(chain, period) is not none
   claim every day: Date {
-    if chain[at].date <= day { stood_after(chain, day, period) is not none }
+    if chain[at].date <= day { stood_on(chain, day, period) is not none }
   }
 
   if at < chain.size - 1 { period_stays_listed(chain[..chain.size - 1], period, at) }
@@ -668,12 +673,12 @@ proof fn events_tell_all(chain: [Release], period: Index) {
   require is_in_order(chain)
 
   spec events = events_of(chain, period)
-  claim events.last()?.entry == latest(chain, period)
+  claim events.last()?.entry == standing_entry(chain, period)
   claim every event in events { event.released <= chain[chain.size - 1].date }
-  claim every event in events { stated(chain, event.released, period) == event.entry }
+  claim every event in events { listed_on(chain, event.released, period) == event.entry }
   claim every i in 1..events.size { events[i - 1].released < events[i].released }
   claim every day: Date {
-    if stated(chain, day, period) is some(entry) { entry_by(events, day) == entry }
+    if listed_on(chain, day, period) is some(entry) { last_event_by(events, day)?.entry == entry }
   }
 
   dates_ascend(chain)

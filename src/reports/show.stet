@@ -69,7 +69,7 @@ fn nth_row(name: Name, stored: Series, index: Index, kind: Kind?, nth: Nth) -> L
   claim if kind is none {
     match stored.nth_release(index, nth) {
       none => result is none
-      some(day) => shows_entry(result, stored.stood(day, index))
+      some(day) => shows_entry(result, stood_on(stored.chain, day, index))
     }
   }
 
@@ -143,7 +143,7 @@ fn nth_reading(stored: Series, index: Index, kind: Kind?, nth: Nth) -> Reading? 
 // What stood for the period at the end of that day.
 fn value_on(stored: Series, index: Index, kind: Kind?, day: Date) -> Value? {
   claim result == match kind {
-    none => stored.stood(day, index).map(entry => Value.entry(entry))
+    none => stood_on(stored.chain, day, index).map(entry => Value.entry(entry))
     some(rates) => growth.on_day(stored, index, rates, day).map(found => Value.growth(found))
   }
 
