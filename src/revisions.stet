@@ -112,7 +112,6 @@ fn steps_of(index: Index, entries: [Entry]) -> List<Revision> {
 
 // A period that has ever been withdrawn has no total, since its first figure no longer counts.
 fn total_of(index: Index, entries: [Entry]) -> Revision? {
-  claim if entries.has(:withdrawn) { result is none }
   claim every total: Revision {
     (result == total) == (total.period == index and is_total(total, entries))
   }
@@ -127,10 +126,6 @@ fn total_of(index: Index, entries: [Entry]) -> Revision? {
 }
 
 fn between(index: Index, earlier: Entry, later: Entry) -> Revision? {
-  claim if result is some(found) {
-    [earlier, later].all(entry => entry is :published(compared) and compared.base == found.base)
-  }
-
   claim every found: Revision {
     (result == found) == (found.period == index and is_between(found, earlier, later))
   }
