@@ -67,6 +67,9 @@ pub fn Batch.add_file(edit self, text: Str) {
 // CSV allows such a cell, but then two stray quotes, such as ditto marks, swallow the rows between
 // them. This comes before the rows are read, since the reader may blame the second quote's line.
 fn check_no_cell_spans_lines(text: Str) {
+  // Such a cell ends in a quote on a later line, so it can't begin on the last quote's line or
+  // after it. A quote that's left open there is never closed, which the reader refuses in its own
+  // words.
   last_quote = text.find_last('"') else return
   var rest = text[..last_quote], line = 1
   while rest.cut('\n') is (first, some(later)) {

@@ -120,6 +120,7 @@ def check_every_period():
 
 
 def check_many_warnings():
+    """Warnings are printed 1,000 at a time, so 2,500 make two full writes and a shorter one."""
     months = [month(i) for i in range(2500)]
     messages = import_rows("warned", [("2024-01-01", "A", m, "withdrawn", "") for m in months])
     assert messages.splitlines() == ["vintage: note: started a new databank, warned"] + [
