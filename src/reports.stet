@@ -4,7 +4,7 @@ part reports/show
 import time { Date }
 import unicode { Align }
 import ./databank { Name }
-import ./figure { Base, Entry }
+import ./figure { Base, Entry, Figure }
 import ./growth { Growth, Kind }
 import ./known { Known }
 import ./period { Index, Period, Range }
@@ -166,9 +166,9 @@ fn find_with_period(known: Known, name: Name, described: Period) -> Series {
 
 fn as_of_text(day: Date?) -> Text { day.map(date => " as of {date}") else "" }
 
-fn entry_cells(entry: Entry) -> (Text, Text) {
-  match entry {
-    :published(published) => (published.digits, base_text(published.base))
+fn entry_cells(take entry: Entry) -> (Text, Text) {
+  match take entry {
+    :published(Figure { digits, base }) => (digits, base_text(base))
     :withdrawn => ("withdrawn", "")
   }
 }

@@ -164,9 +164,9 @@ fn Value.as_entry(self) -> Entry {
   }
 }
 
-fn row_of(name: Name, stored: Series, index: Index, reading: Reading) -> List<Text> {
+fn row_of(name: Name, stored: Series, index: Index, take reading: Reading) -> List<Text> {
   (released, described) = ("{reading.released}", period_text(stored, index))
-  match reading.value {
+  match take reading.value {
     :entry(entry) => {
       (value, base) = entry_cells(entry)
       [released, name, described, value, base]
