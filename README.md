@@ -1,9 +1,18 @@
 # vintage
 
-Stores every published revision of monthly and quarterly economic series in one binary databank,
-and extracts exactly what was known on a chosen day.
+`vintage` is a command for testing forecasts against the figures that were known at the time.
 
-Build it with `stet release -o out/vintage`, and then:
+Economic figures are revised for years after they're first published, so today's series isn't the
+one that a forecaster saw. A *vintage* is a series as it stood on one day. This program keeps every
+release of your monthly and quarterly series in one file, called a *databank*. From that it can give
+you the vintage of any day, with the digits just as they were published.
+
+## Getting started
+Run these commands from the top of the project. The first builds the program.
+
+    stet release -o out/vintage
+
+Import the sample releases into a new databank, and ask what was known of GDP on March 1, 2024:
 
     $ out/vintage import all.bank examples/releases.csv
     vintage: note: started a new databank, all.bank
@@ -12,6 +21,9 @@ Build it with `stet release -o out/vintage`, and then:
     released    series  period   value  base
     2024-01-25  GDP     2023-Q3   4.90
     2024-02-28  GDP     2023-Q4    3.2
+
+`history` prints each change to one figure, and `revisions` measures how large the changes tend to be:
+
     $ out/vintage history all.bank CPI 2024-03
     released    value  base  revision  event
     2024-04-10  131.0  2015            first
@@ -22,10 +34,10 @@ Build it with `stet release -o out/vintage`, and then:
     series  base  measure  count   mean  mean_abs  median_abs  largest  largest_in
     GDP           step         2  0.050     0.150       0.150      0.2  2023-Q4
     GDP           total        2  0.050     0.050       0.050      0.1  2023-Q4
-    $ out/vintage show all.bank GDP --nth 1 --from 2023-Q4
-    released    series  period   value  base
-    2024-01-25  GDP     2023-Q4    3.3
-    2024-04-25  GDP     2024-Q1    1.6
+
+`extract` writes a databank that has only what was known on a day, so a forecast that's given it can't
+see a later figure. `list` prints the series that a databank has:
+
     $ out/vintage extract all.bank --as-of 2024-03-01 --out march.bank
     extracted 1 series as of 2024-03-01
     $ out/vintage list march.bank
@@ -48,11 +60,15 @@ Giving an option twice is a wrong command line, even with the same value, or as 
 | value | A decimal number just as it was published, or the word `withdrawn` |
 | base | An index's base year, as in `2015`. It's empty for a series that has none |
 
-A release may list its whole series or only what changed. A file may hold many releases, and they
-may be imported in any order. Only revised figures take room: 29 million rows (128 series, with 300
-full vintages each) made a 5 MB databank in 9 seconds. An import holds its rows in memory, at about
-160 bytes each, so give it an archive of that size a part at a time. The file's layout is at the top
-of src/databank.stet.
+**An index needs its `base` filled in.** The program has no other way to tell that it has moved to a
+new base year, so otherwise a rebasing is measured as a revision.
+
+A release may list its whole series, as a full vintage, or only what changed. A file may hold many
+releases, and they may be imported in any order. Only revised figures take room: 29 million rows (128
+series, with 300 full vintages each) made a 5 MB databank in 9 seconds.
+
+An import holds its rows in memory, and takes about 160 to 300 bytes a row. One series with 5,000 full
+vintages took about 300. So give it a large archive a part at a time.
 
 Each row has a line of its own. A cell may be quoted, but a file is refused if one spans lines, even
 in the heading or in a column that's ignored. So write a ditto mark as `""""`.
@@ -105,10 +121,18 @@ counts, even one that repeats or omits the period. A period whose Nth release ha
 row. With `--growth`, the row has that day's rate or word, and there's no row if it had neither.
 Like `--as-of`, it shows a figure that stood then, even if that was withdrawn later.
 
+    $ out/vintage show all.bank GDP --nth 1 --from 2023-Q4
+    released    series  period   value  base
+    2024-01-25  GDP     2023-Q4    3.3
+    2024-04-25  GDP     2024-Q1    1.6
+
 **Warning: only stored releases are counted.** The oldest stored release counts as first for all its
 back history, though those figures may have been revised many times before. Use `--from` to leave
 them out. And a release with no rows can't be counted, so if a release changed nothing, import at
 least one row that it repeated.
+
+**Every stored release is counted, however small.** A one-row correction counts as a release of every
+period that the series already has, so `--nth 2` may not be the publisher's second estimate.
 
 ## What has changed since a day
 `show --since DATE` compares what stands now, or on the `--as-of` day, with what stood at the end of
@@ -144,7 +168,8 @@ been revised when it was first stored, and the newest periods haven't been revis
 the averages toward 0.
 
 ## What's proved
-The proofs are about commands that succeed. Three jobs that these rules share are only tested:
+Stet's compiler proves the rules below for every input, while a test tries only some. The proofs are
+about commands that succeed. Three jobs that these rules share are only tested:
 - **Reading the input:** the command line, splitting CSV into cells, reading dates, periods and
   years, and passing the right files, rows and options on to the proved code.
 - **Turning digits into numbers,** and back again. The arithmetic in between is proved.
@@ -195,8 +220,8 @@ proved that reading a databank never skips the checksum, and that looking up a s
 read fails, so it isn't taken for a missing or an empty one.
 
 ## What's only tested
-Besides what's named above: that a valid command succeeds, the other refusals, notes, warnings and
-exit codes. The tests include these:
+Besides the jobs named above, it's only tested that a valid command succeeds. So are the other
+refusals, and the notes, warnings and exit codes. The tests include these:
 - Generated files with stray quotes are refused, or else read a row to a line. A file is cut at every
   byte, with each column last, and never gives other digits or another name.
 - Each option that a command's help lists, other than `--help`, is refused when it's given twice.
@@ -212,3 +237,20 @@ exit codes. The tests include these:
   power cuts and other runs.
 - Every command is tried on damaged files, and the built program on a large archive, whose rates are
   compared with Python's exact fractions.
+
+## Working on the program
+SPEC.md is the brief, and NOTES.md has the rules that must always hold, and the finer ones. A change
+has to pass `stet prove --thorough`, and then `stet test --thorough --scripts`.
+
+| To find | Look in |
+|-|-|
+| The commands and their options | src/command_line.stet, and src/main.stet, which runs them |
+| How an import is read and added | src/batch.stet, src/importer.stet and src/series/repacking.stet |
+| The databank's layout | The top of src/databank.stet, and then src/series.stet and src/release.stet |
+| What the reports print | src/reports.stet and src/reports/show.stet |
+| How their answers are worked out | src/series/questions.stet, src/growth.stet and src/revisions.stet |
+| The tests of one module | The .tests file beside it |
+| The tests of whole commands | src/commands/, by subject |
+| The tests on generated databanks, and their models | src/properties/ |
+| What those tests share | src/helpers.tests, src/machine.tests and src/samples.tests |
+| The tests of the built program, on large inputs too | test/ |
