@@ -68,10 +68,13 @@ pub fn history(stored: Series, index: Index, kind: Kind) -> List<Event> {
   for at, pair in pairs {
     invariant events.is_empty() == (at == 0)
     invariant if events.last() is some(last) { last.released <= pairs[at - 1].released }
+
+    // The events so far are in order, and each is a change.
     invariant every i in 1..events.size {
       events[i - 1].released < events[i].released and events[i - 1].growth != events[i].growth
     }
 
+    // Each has the growth of its own day.
     invariant every event in events {
       stood_on(stored.chain, event.released, earlier_index) is some(earlier)
         and stood_on(stored.chain, event.released, index) is some(later)
